@@ -1,0 +1,23 @@
+# Notes
+
+## Open questions
+SPEC.md is a short brief, so these were decided without the owner.
+
+- **What is "within tolerance"?** A merged step's rate is within 10% of each written rate that it
+  replaces, or within what `--tolerance` says. A hold is never merged away, however short, since
+  someone put it there on purpose. Should a short one be allowed to go?
+- **What if a rate is above what the kiln has managed, but within its stated limit?** It's kept,
+  with a warning, and the start times allow for the kiln falling behind. Should it be refused?
+- **What is a "stray unit"?** Any unit but the field's own. That includes the other temperature
+  scale, which is refused and never converted, since rounding would change a protected step.
+- **Does she have to be home to start the kiln?** Yes, unless the controller has a delay timer.
+
+## Rules that must always hold
+1. The kiln is taken to exactly the peak temperature that I wrote, and never above it.
+2. A protected step is keyed in exactly as I wrote it, from the same starting temperature.
+3. The program fits my controller, and asks nothing beyond my kiln's stated limits.
+4. Merging loses no step and no hold, and changes no rate by more than the tolerance. If that can't
+   be done, I'm told why and get no numbers.
+5. Whichever of the offered times I start at, I'm free for all of every attended stage, even if the
+   kiln is as slow as its records say.
+6. A mistyped key or a stray unit is refused, and never guessed at.
