@@ -1,0 +1,44 @@
+// The studio file, which has what stays the same from one firing to the next. Each line starts
+// with a word that says what it describes.
+import ./fields { Line, Mistake }
+import ./kiln { Controller, Kiln }
+
+pub data Studio { kiln: Kiln, controller: Controller }
+
+type Topic = kiln | controller
+data Entry { topic: Topic, settings: Line }
+
+pub fn Studio.parse(file: Str) -> Studio {
+  entries = fields.content_lines(file).map(line => parse_entry(line))
+  Studio {
+    kiln: Kiln.parse(only_line(entries, :kiln)),
+    controller: Controller.parse(only_line(entries, :controller)),
+  }
+}
+
+const blank = ascii_set(" \t")
+
+fn parse_entry(line: Line) -> Entry {
+  end = line.text.find_in(blank) else line.text.size
+  topic = Topic.from_name(line.text[..end]) else {
+    topics = Topic.all.map(each => each.name).join(", ")
+    fail Mistake { line: line.number, message: "a line should start with one of: {topics}" }
+  }
+
+  Entry { topic, settings: Line { number: line.number, text: line.text[end..] } }
+}
+
+fn lines_about(entries: [Entry], topic: Topic) -> List<Line> {
+  entries.filter(entry => entry.topic == topic).map(entry => entry.settings)
+}
+
+fn only_line(entries: [Entry], topic: Topic) -> Line {
+  match lines_about(entries, topic) {
+    [] => fail Mistake { line: none, message: "there's no {topic.name} line" }
+    [line] => line
+    [_, second, ..] => fail Mistake {
+      line: second.number,
+      message: "there's already a {topic.name} line",
+    }
+  }
+}

@@ -1,0 +1,28 @@
+const kiln_line = "kiln scale=C,max_temp=1260,max_rate=300\n"
+
+fn complaint(file: Str) -> (Int?, Text) {
+  _ = Studio.parse(file) catch mistake { return (mistake.line, mistake.message) }
+  (none, "none")
+}
+
+test "every limit is read, in any order" {
+  studio = Studio.parse(
+    "controller\tsteps=8,max_hold=99:59\nkiln max_temp=2300F,max_rate=600,max_cooling=150,room=50,scale=F"
+  )
+
+  expect studio.controller == Controller { steps: 8, max_hold: 5999 }
+  expect studio.kiln
+    == Kiln { scale: :fahrenheit, room: 50, max_temp: 2300, max_rate: 600, max_cooling: 150 }
+}
+
+test "max_rate limits cooling too, unless that has its own limit" {
+  expect Studio.parse(kiln_line + "controller steps=8").kiln
+    == Kiln { scale: :celsius, room: 20, max_temp: 1260, max_rate: 300, max_cooling: 300 }
+}
+
+expect complaint("") == (none, "there's no kiln line")
+expect complaint(kiln_line) == (none, "there's no controller line")
+expect complaint(kiln_line + kiln_line) == (2, "there's already a kiln line")
+expect complaint("kiln") == (1, "scale is missing")
+expect complaint(kiln_line + "controller steps=0") == (2, "steps=0 should be at least 1")
+expect complaint("oven scale=C").1.starts_with("a line should start with one of: kiln, controller")
