@@ -1,0 +1,50 @@
+// A firing schedule as its owner wrote it, with a step on each line.
+import ./fields { Fields, Line, Mistake }
+import ./kiln { Kiln }
+import ./units { Minutes, Rate, Temperature }
+
+// Go from one temperature to the target at this rate, and then hold there.
+pub data Step {
+  line: Int,
+  from: Temperature,
+  rate: Rate,
+  target: Temperature,
+  hold: Minutes = 0,
+  is_protected: Bool = false,
+  is_attended: Bool = false,
+}
+
+pub type Schedule { pub readonly steps: List<Step> }
+  claim @steps.size > 0
+  claim every at in 1..@steps.size { @steps[at].from == @steps[at - 1].target }
+
+pub fn Schedule.parse(file: Str, kiln: Kiln) -> Schedule {
+  claim if succeeds { result.steps[0].from == kiln.room }
+
+  var steps = List<Step>()
+  for line in fields.content_lines(file) {
+    from = steps.last()?.target else kiln.room
+    steps.push(parse_step(line, from, kiln))
+  }
+
+  if steps.is_empty() { fail Mistake { line: none, message: "there are no steps" } }
+  Schedule { steps }
+}
+
+fn parse_step(line: Line, from: Temperature, kiln: Kiln) -> Step {
+  settings = Fields.parse(line, ["rate", "target", "hold", "protected", "attended"])
+  target = settings.required("target", text => kiln.scale.parse_temperature(text))
+  rate = settings.required("rate", text => {
+    if text == "max" { kiln.rate_limit(from, target) } else { kiln.scale.parse_rate(text) }
+  })
+
+  Step {
+    line: line.number,
+    from,
+    rate,
+    target,
+    hold: settings.optional("hold", units.parse_minutes) else 0,
+    is_protected: settings.flag("protected"),
+    is_attended: settings.flag("attended"),
+  }
+}

@@ -1,0 +1,43 @@
+const small_kiln = Kiln {
+  scale: :celsius,
+  room: 20,
+  max_temp: 1260,
+  max_rate: 300,
+  max_cooling: 150,
+}
+
+test "each step starts where the last one ended" {
+  file = "# Slump\nrate=100,target=600\n\nattended,hold=1h,target=480C,rate=50C/h,protected\n"
+  expect Schedule.parse(file, small_kiln).steps == [
+    Step { line: 2, from: 20, rate: 100, target: 600 },
+    Step {
+      line: 4,
+      from: 600,
+      rate: 50,
+      target: 480,
+      hold: 60,
+      is_protected: true,
+      is_attended: true,
+    },
+  ]
+}
+
+test "rate=max is the kiln's limit in that direction" {
+  schedule = Schedule.parse("rate=max,target=800\nrate=max,target=500", small_kiln)
+  expect schedule.steps.map(step => Int(step.rate)) == [300, 150]
+}
+
+test "a mistake is reported with its line" {
+  line = each(
+    "rate=100,target=600,protect",
+    "rate=100,target=1100F",
+    "rate=100,target=600,hold=600C",
+    "rate=100 target=600",
+    "rate=100",
+    "target=600",
+  )
+
+  expect Schedule.parse("rate=50,target=90\n{line}", small_kiln) fails Mistake { line: some(2), .. }
+}
+
+expect Schedule.parse("# empty", small_kiln) fails Mistake { line: none, .. }
