@@ -14,6 +14,8 @@ pub data Step {
   is_attended: Bool = false,
 }
 
+pub fn Step.degrees(self) -> Temperature { (@target - @from).abs() }
+
 pub type Schedule { pub readonly steps: List<Step> }
   claim @steps.size > 0
   claim every at in 1..@steps.size { @steps[at].from == @steps[at - 1].target }

@@ -1,10 +1,4 @@
-const small_kiln = Kiln {
-  scale: :celsius,
-  room: 20,
-  max_temp: 1260,
-  max_rate: 300,
-  max_cooling: 150,
-}
+import ./samples { small_kiln }
 
 test "each step starts where the last one ended" {
   file = "# Slump\nrate=100,target=600\n\nattended,hold=1h,target=480C,rate=50C/h,protected\n"

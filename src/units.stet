@@ -93,3 +93,6 @@ pub fn Scale.per_hour(self, rate: Int) -> Text { "{rate}°{@letter}/h" }
 
 // Writes 90 as 1:30.
 pub fn hours_and_minutes(minutes: Int) -> Text { "{minutes / 60}:{(minutes % 60).zero_pad(2)}" }
+
+// How long it takes to heat or cool by this many degrees, to the microsecond below.
+pub fn ramp_time(degrees: Temperature, rate: Rate) -> Duration { 1h * degrees / rate }
