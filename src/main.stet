@@ -1,10 +1,11 @@
-// kilnfit SCHEDULE --studio FILE
+// kilnfit SCHEDULE --studio FILE [--tolerance PERCENT]
 //
 // Reads the files and prints the report. Everything else is in modules that take plain values.
 import cli
 import io
 import system
 import ./fields { Mistake }
+import ./merging { Percent }
 import ./program { Program }
 import ./report
 import ./schedule { Schedule }
@@ -13,10 +14,13 @@ import ./studio { Studio }
 // Fits a firing schedule into a kiln's controller.
 data Options {
   schedule: cli.File,
-  studio: cli.File,  // the file that describes your kiln
+  studio: cli.File,         // the file that describes your kiln
+  tolerance: Percent = 10,  // how far a merge may change a rate
 }
 
-Options is cli.Cli { schedule as "SCHEDULE", studio as "--studio FILE" }
+Options is cli.Cli {
+  schedule as "SCHEDULE", studio as "--studio FILE", tolerance as "--tolerance PERCENT"
+}
 
 table Problem | exit_code: u8 {
   refused     | 1
@@ -46,7 +50,7 @@ fn print(text: Str) {
 fn run(options: Options) {
   studio = load(options.studio, text => Studio.parse(text))
   schedule = load(options.schedule, text => Schedule.parse(text, studio.kiln))
-  program = Program.fit(schedule, studio.kiln, studio.controller) catch refusal {
+  program = Program.fit(schedule, studio.kiln, studio.controller, options.tolerance) catch refusal {
     message = "the schedule is refused: {report.reason(refusal, studio)}"
     fail Failure { problem: :refused, message }
   }

@@ -35,6 +35,31 @@ test "a schedule that fits is printed as it was written" with scenarios {
   with_files(schedule, scene: () => { expect fit() == CommandResult { stdout: expected } })
 }
 
+test "similar steps are merged to fit, within the tolerance" with scenarios {
+  expected = """
+    Key in 3 steps:
+    Step  Rate °C/h  Target °C  Hold h:mm  Written on
+       1        105       1070       0:00  lines 1-2, merged from rates 100, 110
+       2        110       1200       0:00  line 3, protected
+       3        150        900       0:30  lines 4-5, merged
+
+    """
+
+  schedule = """
+    rate=100,target=520
+    rate=110,target=1070
+    rate=110,target=1200,protected
+    rate=150,target=900,hold=10
+    rate=150,target=900,hold=20
+    """
+
+  with_files(schedule, scene: () => {
+    expect fit() == CommandResult { stdout: expected }
+    expect fit("--tolerance 4").exit_code == 1
+    expect fit("--tolerance 101").exit_code == 2
+  })
+}
+
 test "a step beyond a stated limit is refused" with scenarios {
   (step, reason) = each(
     ("rate=100,target=1261", "goes to 1261°C, and the kiln's limit is 1260°C"),

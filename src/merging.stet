@@ -66,7 +66,12 @@ fn Run.allowed_rates(self, tolerance: Percent) -> (Int, Int) {
   (max(lowest, @slowest), min(highest, @fastest))
 }
 
-fn Run.degrees(self) -> Temperature { (@target - @from).abs() }
+// How much a merge would bend the schedule: the time between firing the whole ramp at its slowest
+// written rate and at its fastest.
+pub fn Run.distortion(self) -> Duration {
+  degrees = (@target - @from).abs()
+  ramp_time(degrees, @slowest) - ramp_time(degrees, @fastest)
+}
 
 // Returns the one step that stands for these, which follow each other in a schedule.
 pub fn merge(steps: [Step], limits: MergeLimits) -> Step fails Obstacle {

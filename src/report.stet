@@ -11,14 +11,25 @@ pub fn numbers_to_key_in(program: Program, studio: Studio) -> Text {
   var rows: List<List<Text>> = [
     ["Step", "Rate {unit}/h", "Target {unit}", "Hold h:mm", "Written on"],
   ]
-  for index, step in program.steps {
-    var source = "line {step.line}"
-    if step.is_protected { source.add(", protected") }
-    rows.push(["{index + 1}", "{step.rate}", "{step.target}", hours_and_minutes(step.hold), source])
+  for index, segment in program.segments {
+    step = segment.keyed
+    hold = hours_and_minutes(step.hold)
+    rows.push(["{index + 1}", "{step.rate}", "{step.target}", hold, source(segment.written)])
   }
 
-  "Key in {program.steps.size.with_noun("step", "steps")}:\n"
+  "Key in {program.segments.size.with_noun("step", "steps")}:\n"
     + unicode.format_table(rows, [:right, :right, :right, :right])
+}
+
+fn source(written: [Step]) -> Text {
+  first = written[0]
+  if written.size == 1 {
+    return if first.is_protected { "line {first.line}, protected" } else { "line {first.line}" }
+  }
+
+  rates = written.filter(step => step.degrees() > 0).map(step => "{step.rate}")
+  lines = "lines {first.line}-{written[written.size - 1].line}, merged"
+  if rates.size > 1 { "{lines} from rates {rates.join(", ")}" } else { lines }
 }
 
 pub fn reason(refusal: Refusal, studio: Studio) -> Text {

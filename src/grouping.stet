@@ -1,0 +1,47 @@
+// The search for which steps to merge.
+import ./kiln { StepCount }
+import ./merging { MergeLimits, Run }
+import ./schedule { Step }
+
+// The best way found so far to divide the first few steps into some number of runs.
+data Division { distortion: Duration, last_start: Size }
+
+// Divides the steps into exactly `count` runs that can each be merged, with the least distortion
+// in all. Returns where each run starts, or none if there's no way.
+pub fn best_starts(steps: [Step], count: StepCount, limits: MergeLimits) -> List<Size>? {
+  // best[end] divides steps[..end], and is keyed by the number of runs.
+  var best = List.filled(steps.size + 1, Map<Int, Division>())
+  best[0][0] = Division { distortion: 0s, last_start: 0 }
+  for start in 0..steps.size {
+    earlier = best[start].entry_list()
+    if earlier.is_empty() { continue }
+
+    var run = Run.of(steps[start])
+    for end in start + 1..=steps.size {
+      if end > start + 1 {
+        run = run.joined(steps[end - 1], limits) catch _ { break }
+      }
+
+      for entry in earlier {
+        runs = entry.key + 1
+        if not can_finish(steps.size - end, count - runs) { continue }
+        distortion = entry.value.distortion + run.distortion()
+        if best[end].get(runs) is some(known) and known.distortion <= distortion { continue }
+        best[end][runs] = Division { distortion, last_start: start }
+      }
+    }
+  }
+
+  var starts = List<Size>(), end = steps.size
+  for runs in reverse 1..=count {
+    end = (try best[end].get(runs)).last_start
+    starts.push(end)
+  }
+
+  starts.reversed()
+}
+
+// Every run needs a step, and every step needs a run.
+fn can_finish(steps_left: Int, runs_left: Int) -> Bool {
+  runs_left <= steps_left and (runs_left > 0 or steps_left == 0 and runs_left == 0)
+}
