@@ -1,6 +1,6 @@
 // The search for which steps to merge.
 import ./kiln { StepCount }
-import ./merging { MergeLimits, Run }
+import ./merging { MergeLimits, Obstacle, Percent, Run }
 import ./schedule { Step }
 
 // The best way found so far to divide the first few steps into some number of runs.
@@ -44,4 +44,35 @@ pub fn best_starts(steps: [Step], count: StepCount, limits: MergeLimits) -> List
 // Every run needs a step, and every step needs a run.
 fn can_finish(steps_left: Int, runs_left: Int) -> Bool {
   runs_left <= steps_left and (runs_left > 0 or steps_left == 0 and runs_left == 0)
+}
+
+// The step on this line can't join the run of steps that starts on `run_line`.
+pub data Split { run_line: Int, line: Int, obstacle: Obstacle }
+
+// Makes each run as long as it can be, and returns what stopped it. That gives the fewest runs,
+// because any part of a run can be merged too.
+pub fn fewest_splits(steps: [Step], limits: MergeLimits) -> List<Split> {
+  require steps.size > 0
+
+  var splits = List<Split>(), run = Run.of(steps[0]), run_line = steps[0].line
+  for step in steps[1..] {
+    run = run.joined(step, limits) catch obstacle {
+      splits.push(Split { run_line, line: step.line, obstacle })
+      run_line = step.line
+      Run.of(step)
+    }
+  }
+
+  splits
+}
+
+// The least tolerance at which the steps would fit in `count` runs.
+pub fn tolerance_needed(steps: [Step], count: StepCount, limits: MergeLimits) -> Percent? {
+  require steps.size > 0
+
+  for tolerance in 0..=100 {
+    if fewest_splits(steps, MergeLimits { ..limits, tolerance }).size < count { return tolerance }
+  }
+
+  none
 }

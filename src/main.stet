@@ -3,7 +3,6 @@
 // Reads the files and prints the report. Everything else is in modules that take plain values.
 import cli
 import io
-import system
 import ./fields { Mistake }
 import ./merging { Percent }
 import ./program { Program }
@@ -51,7 +50,7 @@ fn run(options: Options) {
   studio = load(options.studio, text => Studio.parse(text))
   schedule = load(options.schedule, text => Schedule.parse(text, studio.kiln))
   program = Program.fit(schedule, studio.kiln, studio.controller, options.tolerance) catch refusal {
-    message = "the schedule is refused: {report.reason(refusal, studio)}"
+    message = "the schedule is refused: {report.reason(refusal, studio, options.tolerance)}"
     fail Failure { problem: :refused, message }
   }
 
@@ -61,7 +60,8 @@ fn run(options: Options) {
 fn main() -> u8 {
   options = cli.read<Options>("kilnfit") catch e { return cli.report(e) }
   run(options) catch failure {
-    return io.report(failure.problem.exit_code, "kilnfit: {system.unquoted_line(failure.message)}")
+    io.print_error("kilnfit: {failure.message}")
+    return failure.problem.exit_code
   }
 
   0

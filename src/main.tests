@@ -56,6 +56,8 @@ test "similar steps are merged to fit, within the tolerance" with scenarios {
   with_files(schedule, scene: () => {
     expect fit() == CommandResult { stdout: expected }
     expect fit("--tolerance 4").exit_code == 1
+    expect fit("--tolerance 4").stderr.ends_with("It would fit with --tolerance 5.\n")
+    expect fit("--tolerance 5") == CommandResult { stdout: expected }
     expect fit("--tolerance 101").exit_code == 2
   })
 }
@@ -74,10 +76,28 @@ test "a step beyond a stated limit is refused" with scenarios {
   })
 }
 
-test "a schedule with too many steps is refused" with scenarios {
-  with_files("rate=100,target=600,protected\n".repeat(4), scene: () => {
-    expect fit() == refused("it has 4 steps, and the controller holds 3")
-  })
+test "a schedule that can't be merged enough is refused, with each reason" with scenarios {
+  schedule = """
+    rate=100,target=200
+    rate=105,target=300,hold=10
+    rate=105,target=400
+    rate=200,target=900
+    rate=150,target=500,hold=60h
+    rate=150,target=500,hold=60h
+    rate=150,target=400,protected
+    """
+
+  reason = """
+    merging within 10% still leaves 6 steps, and the controller holds 3
+      line 3 can't join the step from line 1: the hold between them would be lost
+      line 4 can't join the step from line 3: their rates are too far apart
+      line 5 can't join the step from line 4: one heats and the other cools
+      line 6 can't join the step from line 5: together they hold for longer than the controller can
+      line 7 can't join the step from line 6: one of them is protected
+    No tolerance would make it fit.
+    """
+
+  with_files(schedule, scene: () => { expect fit() == refused(reason) })
 }
 
 test "bad input is reported with its file and line" with scenarios {

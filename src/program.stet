@@ -1,5 +1,5 @@
 // The steps to key into the controller.
-import ./grouping
+import ./grouping { Split }
 import ./kiln { Controller, Kiln }
 import ./limits { Limit, is_within_limits }
 import ./merging { MergeLimits, Percent }
@@ -10,7 +10,10 @@ pub data Segment { keyed: Step, written: List<Step> }
 
 pub type Program { pub readonly segments: List<Segment> }
 
-pub type Refusal = beyond_limit(Step, Limit) | too_many_steps(Int)
+pub type Refusal = beyond_limit(Step, Limit) | too_many_steps(Shortfall)
+
+// Why merging wasn't enough, and a tolerance at which it would be.
+pub data Shortfall { splits: List<Split>, tolerance_needed: Percent? }
 
 pub fn Program.fit(
   schedule: Schedule,
@@ -33,7 +36,10 @@ pub fn Program.fit(
   // Every slot is used, so that nothing is merged that doesn't have to be.
   merge_limits = MergeLimits { tolerance, max_hold: controller.max_hold }
   starts = grouping.best_starts(steps, min(steps.size, controller.steps), merge_limits)
-    else fail Refusal.too_many_steps(steps.size)
+    else fail Refusal.too_many_steps(Shortfall {
+      splits: grouping.fewest_splits(steps, merge_limits),
+      tolerance_needed: grouping.tolerance_needed(steps, controller.steps, merge_limits),
+    })
 
   var segments = List<Segment>()
   for index, start in starts {

@@ -73,12 +73,16 @@ test "a schedule is refused only if no merging would fit it" (drawn: FewSteps, s
   schedule = schedule_of(drawn)
   tolerance: Percent = each(0, 10, 25)
   controller = Controller { steps: slots, max_hold: 100 }
-  if not model_fits(schedule.steps, slots, tolerance) {
-    expect Program.fit(schedule, small_kiln, controller, tolerance) fails :too_many_steps(_)
+  program = Program.fit(schedule, small_kiln, controller, tolerance) catch refusal {
+    :too_many_steps(shortfall) = refusal else panic("every drawn step is within the limits")
+    fewest = shortfall.splits.size + 1
+    expect not model_fits(schedule.steps, slots, tolerance)
+    expect model_fits(schedule.steps, fewest, tolerance)
+    expect not model_fits(schedule.steps, fewest - 1, tolerance)
     return
   }
 
-  segments = Program.fit(schedule, small_kiln, controller, tolerance).segments
+  segments = program.segments
   expect segments.size == min(slots, schedule.steps.size)
   expect segments.flat_map(segment => segment.written) == schedule.steps
   for segment in segments {

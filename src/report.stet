@@ -1,7 +1,8 @@
 // The wording of what the command prints.
 import unicode
 import ./limits { Limit }
-import ./program { Program, Refusal }
+import ./merging { Obstacle, Percent }
+import ./program { Program, Refusal, Shortfall }
 import ./schedule { Step }
 import ./studio { Studio }
 import ./units { hours_and_minutes }
@@ -32,12 +33,33 @@ fn source(written: [Step]) -> Text {
   if rates.size > 1 { "{lines} from rates {rates.join(", ")}" } else { lines }
 }
 
-pub fn reason(refusal: Refusal, studio: Studio) -> Text {
+pub fn reason(refusal: Refusal, studio: Studio, tolerance: Percent) -> Text {
   match refusal {
     :beyond_limit(step, limit) => "line {step.line} {excess(step, limit, studio)}"
-    :too_many_steps(count) =>
-      "it has {count} steps, and the controller holds {studio.controller.steps}"
+    :too_many_steps(shortfall) => why_too_long(shortfall, studio, tolerance)
   }
+}
+
+fn why_too_long(shortfall: Shortfall, studio: Studio, tolerance: Percent) -> Text {
+  var text = "merging within {tolerance}% still leaves {shortfall.splits.size + 1} steps, "
+  text.add("and the controller holds {studio.controller.steps}")
+  for split in shortfall.splits {
+    text.add("\n  line {split.line} can't join the step from line {split.run_line}: ")
+    text.add(explanation(split.obstacle))
+  }
+
+  text + match shortfall.tolerance_needed {
+    some(needed) => "\nIt would fit with --tolerance {needed}."
+    none => "\nNo tolerance would make it fit."
+  }
+}
+
+table explanation(obstacle: Obstacle) -> Str {
+  :protected    => "one of them is protected"
+  :hold         => "the hold between them would be lost"
+  :turn         => "one heats and the other cools"
+  :unlike_rates => "their rates are too far apart"
+  :long_hold    => "together they hold for longer than the controller can"
 }
 
 fn excess(step: Step, limit: Limit, studio: Studio) -> Text {
