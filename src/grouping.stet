@@ -7,8 +7,10 @@ import ./schedule { Step }
 data Division { distortion: Duration, last_start: Size }
 
 // Divides the steps into exactly `count` runs that can each be merged, with the least distortion
-// in all. Returns where each run starts, or none if there's no way.
-pub fn best_starts(steps: [Step], count: StepCount, limits: MergeLimits) -> List<Size>? {
+// in all. Returns where each run ends, or none if there's no way.
+pub fn best_ends(steps: [Step], count: StepCount, limits: MergeLimits) -> List<Size>? {
+  claim if result is some(ends) { ends.size == count and ends[count - 1] == steps.size }
+
   // best[end] divides steps[..end], and is keyed by the number of runs.
   var best = List.filled(steps.size + 1, Map<Int, Division>())
   best[0][0] = Division { distortion: 0s, last_start: 0 }
@@ -32,13 +34,15 @@ pub fn best_starts(steps: [Step], count: StepCount, limits: MergeLimits) -> List
     }
   }
 
-  var starts = List<Size>(), end = steps.size
-  for runs in reverse 1..=count {
+  var ends = List<Size>(), end = steps.size
+  for runs in reverse 1..count + 1 {
+    invariant ends.size == count + 1 - runs and (ends.first() else end) == steps.size
+
+    ends.push(end)
     end = (try best[end].get(runs)).last_start
-    starts.push(end)
   }
 
-  starts.reversed()
+  ends.reversed()
 }
 
 // Every run needs a step, and every step needs a run.

@@ -1,5 +1,5 @@
 // When neighboring steps may be merged, and the one step that then stands for them.
-import ./schedule { Step }
+import ./schedule { Step, follow_each_other }
 import ./units { Minutes, Rate, Temperature, ramp_time }
 
 pub type Percent = Int where 0 <= it <= 100
@@ -18,6 +18,22 @@ pub type Run {
   fastest: Rate,
   is_protected: Bool,
   is_holding: Bool,  // The ramp is over, so only further holds can join.
+}
+
+spec fn Run.summarizes(self, steps: [Step]) -> Bool {
+  steps.size > 0
+    and @from == steps[0].from
+    and @target == steps[steps.size - 1].target
+    and @hold == steps.sum(step => Int(step.hold))
+    and (steps.size > 1 or self == Run.of(steps[0]))
+    and (@is_holding or @from != @target and @hold == 0)
+    and every step in steps {
+      (steps.size == 1 or not step.is_protected)
+        and (step.hold == 0 or @is_holding and step.target == @target)
+        and (step.target != step.from or @is_holding)
+        and lies_along(step, @from, @target)
+        and (step.target == step.from or @slowest <= step.rate <= @fastest)
+    }
 }
 
 pub fn Run.of(step: Step) -> Run {
@@ -73,12 +89,58 @@ pub fn Run.distortion(self) -> Duration {
   ramp_time(degrees, @slowest) - ramp_time(degrees, @fastest)
 }
 
-// Returns the one step that stands for these, which follow each other in a schedule.
+// What a merge owes to the written steps.
+pub spec fn stands_for(keyed: Step, steps: [Step], tolerance: Int) -> Bool {
+  steps.size > 0
+    and keyed.from == steps[0].from
+    and keyed.target == steps[steps.size - 1].target
+    and keyed.hold == steps.sum(step => Int(step.hold))
+    and (steps.size > 1 or keyed == steps[0])
+    and every step in steps {
+      (steps.size == 1 or not step.is_protected)
+        and (step.hold == 0 or step.target == keyed.target)
+        and lies_along(step, keyed.from, keyed.target)
+        and (step.target == step.from
+          or (keyed.rate - step.rate).abs() * 100 <= step.rate * tolerance)
+    }
+}
+
+// The step is a part of the way from one temperature to the other, or stays at the second.
+pub spec fn lies_along(step: Step, from: Int, target: Int) -> Bool {
+  from <= step.from < step.target <= target
+    or from >= step.from > step.target >= target
+    or step.from == step.target == target
+}
+
+// One of the steps goes the same way, at this rate or faster.
+pub spec fn has_rate_of_at_least(steps: [Step], rate: Int, is_cooling: Bool) -> Bool {
+  any step in steps {
+    step.rate >= rate and (step.target < step.from) == is_cooling
+  }
+}
+
+// Returns the one step that stands for these.
 pub fn merge(steps: [Step], limits: MergeLimits) -> Step fails Obstacle {
   require steps.size > 0
+  proved require follow_each_other(steps)
+  claim if succeeds { stands_for(result, steps, limits.tolerance) }
+  claim if succeeds {
+    has_rate_of_at_least(steps, result.rate, result.target < result.from)
+  }
+
+  claim if succeeds and every step in steps { step.hold <= limits.max_hold } {
+    result.hold <= limits.max_hold
+  }
 
   var run = Run.of(steps[0])
-  for at in 1..steps.size { run = run.joined(steps[at], limits) }
+  for at in 1..steps.size {
+    invariant run.summarizes(steps[..at])
+    invariant run.allowed_rates(limits.tolerance).0 <= run.allowed_rates(limits.tolerance).1
+    invariant has_rate_of_at_least(steps, run.fastest, run.target < run.from)
+    invariant run.hold <= limits.max_hold or run.hold == steps[at - 1].hold
+
+    run = run.joined(steps[at], limits)
+  }
 
   // The ramp takes as long as was written, or as nearly so as the tolerance allows.
   (lowest, highest) = run.allowed_rates(limits.tolerance)

@@ -2,8 +2,8 @@
 import ./grouping { Split }
 import ./kiln { Controller, Kiln }
 import ./limits { Limit, is_within_limits }
-import ./merging { MergeLimits, Percent }
-import ./schedule { Schedule, Step }
+import ./merging { MergeLimits, Percent, stands_for }
+import ./schedule { Schedule, Step, follow_each_other }
 
 // One of the controller's steps, and the written steps that it stands for.
 pub data Segment { keyed: Step, written: List<Step> }
@@ -21,9 +21,48 @@ pub fn Program.fit(
   controller: Controller,
   tolerance: Percent,
 ) -> Program {
+  proved require schedule.steps[0].from == kiln.room
+
+  // The program fits the controller and keeps to the kiln's limits.
   claim if succeeds { result.segments.size <= controller.steps }
   claim if succeeds {
     every segment in result.segments { is_within_limits(segment.keyed, kiln, controller) }
+  }
+
+  // Every written step is there once, in order, and is changed no more than a merge may.
+  claim if succeeds {
+    result.segments.flat_map(segment => segment.written) == schedule.steps
+  }
+
+  claim if succeeds {
+    every segment in result.segments { stands_for(segment.keyed, segment.written, tolerance) }
+  }
+
+  // Each segment's `from` is where the controller really is when it gets there.
+  claim if succeeds {
+    result.segments[0].keyed.from == kiln.room and are_connected(result.segments)
+  }
+
+  // A protected step is keyed in as it was written.
+  claim if succeeds {
+    every step in schedule.steps {
+      if step.is_protected {
+        any segment in result.segments { segment.keyed == step }
+      }
+    }
+  }
+
+  // The peak is reached, and never passed.
+  claim if succeeds {
+    every step in schedule.steps {
+      any segment in result.segments { segment.keyed.target >= step.target }
+    }
+  }
+
+  claim if succeeds {
+    every segment in result.segments {
+      any step in schedule.steps { step.target == segment.keyed.target }
+    }
   }
 
   steps = schedule.steps
@@ -35,21 +74,60 @@ pub fn Program.fit(
 
   // Every slot is used, so that nothing is merged that doesn't have to be.
   merge_limits = MergeLimits { tolerance, max_hold: controller.max_hold }
-  starts = grouping.best_starts(steps, min(steps.size, controller.steps), merge_limits)
+  ends = grouping.best_ends(steps, min(steps.size, controller.steps), merge_limits)
     else fail Refusal.too_many_steps(Shortfall {
       splits: grouping.fewest_splits(steps, merge_limits),
       tolerance_needed: grouping.tolerance_needed(steps, controller.steps, merge_limits),
     })
 
-  var segments = List<Segment>()
-  for index, start in starts {
-    written = steps[start..(starts.get(index + 1) else steps.size)]
-    keyed = merging.merge(written, merge_limits) catch _ {
-      panic("the search only joins what merges")
+  var segments = List<Segment>(), start = 0
+  for index, end in ends {
+    invariant segments.size == index and start == if index == 0 { 0 } else { ends[index - 1] }
+    invariant 0 <= start <= steps.size and (start == 0) == (index == 0)
+    invariant segments.flat_map(segment => segment.written) == steps[..start]
+    invariant every segment in segments { stands_for(segment.keyed, segment.written, tolerance) }
+    invariant every segment in segments { is_within_limits(segment.keyed, kiln, controller) }
+    invariant every segment in segments {
+      any step in steps { step.target == segment.keyed.target }
     }
 
-    segments.push(Segment { keyed, written })
+    invariant are_connected(segments)
+    invariant if index > 0 {
+      segments[0].keyed.from == kiln.room
+        and segments[index - 1].keyed.target == steps[start - 1].target
+    }
+
+    invariant every step in steps[..start] {
+      if step.is_protected {
+        any segment in segments { segment.keyed == step }
+      }
+    }
+
+    invariant every step in steps[..start] {
+      any segment in segments { segment.keyed.target >= step.target }
+    }
+
+    segments.push(Segment.of(steps[start..end], kiln, controller, tolerance))
+    start = end
   }
 
   Program { segments }
+}
+
+fn Segment.of(written: [Step], kiln: Kiln, controller: Controller, tolerance: Percent) -> Segment {
+  proved require follow_each_other(written)
+  proved require every step in written { is_within_limits(step, kiln, controller) }
+  claim result.written == written and stands_for(result.keyed, written, tolerance)
+  claim is_within_limits(result.keyed, kiln, controller)
+  claim every step in written { step.target <= max(result.keyed.from, result.keyed.target) }
+
+  keyed = merging.merge(written, MergeLimits { tolerance, max_hold: controller.max_hold }) catch _ {
+    panic("the search only groups steps that can be merged")
+  }
+
+  Segment { keyed, written }
+}
+
+spec fn are_connected(segments: [Segment]) -> Bool {
+  every at in 1..segments.size { segments[at].keyed.from == segments[at - 1].keyed.target }
 }

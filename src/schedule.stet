@@ -18,7 +18,11 @@ pub fn Step.degrees(self) -> Temperature { (@target - @from).abs() }
 
 pub type Schedule { pub readonly steps: List<Step> }
   claim @steps.size > 0
-  claim every at in 1..@steps.size { @steps[at].from == @steps[at - 1].target }
+  claim follow_each_other(@steps)
+
+pub spec fn follow_each_other(steps: [Step]) -> Bool {
+  every at in 1..steps.size { steps[at].from == steps[at - 1].target }
+}
 
 pub fn Schedule.parse(file: Str, kiln: Kiln) -> Schedule {
   claim if succeeds { result.steps[0].from == kiln.room }
