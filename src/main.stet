@@ -55,6 +55,7 @@ fn run(options: Options) {
   }
 
   print(report.numbers_to_key_in(program, studio))
+  print("\n" + report.comparison(program, studio))
 }
 
 fn main() -> u8 {

@@ -4,6 +4,8 @@ import server/scenarios { CommandResult, run_command, start_command }
 const usual_studio = """
   kiln scale=C,max_temp=1260,max_rate=300,max_cooling=150
   controller steps=3,max_hold=99:59
+  managed from=20,to=1260,rate=300
+  managed from=1260,to=20,rate=150
   """
 
 fn with_files(schedule: Str, studio: Str = usual_studio, scene: fn()) {
@@ -11,6 +13,13 @@ fn with_files(schedule: Str, studio: Str = usual_studio, scene: fn()) {
 }
 
 fn fit(options: Str = "") -> CommandResult { run_command("glaze --studio studio {options}") }
+
+// Returns one of the report's paragraphs, from a run that has to succeed.
+fn paragraph(index: Size, options: Str = "") -> Text {
+  run = fit(options)
+  expect run.exit_code == 0 and run.stderr == ""
+  run.stdout.split_text("\n\n").list()[index].trim_end()
+}
 
 fn refused(reason: Str) -> CommandResult {
   CommandResult { exit_code: 1, stderr: "kilnfit: the schedule is refused: {reason}\n" }
@@ -23,7 +32,6 @@ test "a schedule that fits is printed as it was written" with scenarios {
        1        300        600       0:00  line 1
        2        300       1260       1:30  line 2, protected
        3        150         20      99:59  line 3
-
     """
 
   schedule = """
@@ -32,7 +40,7 @@ test "a schedule that fits is printed as it was written" with scenarios {
     rate=150,target=20,hold=99:59
     """
 
-  with_files(schedule, scene: () => { expect fit() == CommandResult { stdout: expected } })
+  with_files(schedule, scene: () => { expect paragraph(0) == expected })
 }
 
 test "similar steps are merged to fit, within the tolerance" with scenarios {
@@ -42,7 +50,6 @@ test "similar steps are merged to fit, within the tolerance" with scenarios {
        1        105       1070       0:00  lines 1-2, merged from rates 100, 110
        2        110       1200       0:00  line 3, protected
        3        150        900       0:30  lines 4-5, merged
-
     """
 
   schedule = """
@@ -54,11 +61,31 @@ test "similar steps are merged to fit, within the tolerance" with scenarios {
     """
 
   with_files(schedule, scene: () => {
-    expect fit() == CommandResult { stdout: expected }
+    expect paragraph(0) == expected
     expect fit("--tolerance 4").exit_code == 1
     expect fit("--tolerance 4").stderr.ends_with("It would fit with --tolerance 5.\n")
-    expect fit("--tolerance 5") == CommandResult { stdout: expected }
+    expect paragraph(0, "--tolerance 5") == expected
     expect fit("--tolerance 101").exit_code == 2
+  })
+}
+
+test "rates are compared with what the kiln has managed" with scenarios {
+  studio = """
+    kiln scale=F,max_temp=2300,max_rate=600
+    controller steps=3
+    managed from=68,to=1800,rate=400
+    managed from=1800,to=2100,rate=180
+    """
+
+  expected = """
+    Compared with past firings:
+      Step 1 asks for 300°F/h. From 1800 to 2100°F the kiln has managed only 180°F/h.
+      Step 1 asks for 300°F/h. From 2100 to 2232°F the kiln has no record, and may be slower.
+    """
+
+  with_files("rate=300,target=2232", studio, () => { expect paragraph(1) == expected })
+  with_files("rate=180,target=2100", studio, () => {
+    expect paragraph(1) == "The kiln has managed all of these rates before."
   })
 }
 

@@ -33,6 +33,27 @@ fn source(written: [Step]) -> Text {
   if rates.size > 1 { "{lines} from rates {rates.join(", ")}" } else { lines }
 }
 
+// Compares the rates that will be keyed in with the kiln's records.
+pub fn comparison(program: Program, studio: Studio) -> Text {
+  scale = studio.kiln.scale
+  var warnings = ""
+  for index, segment in program.segments {
+    for stretch in studio.history.compare(segment.keyed) {
+      finding = match stretch.pace {
+        :managed => continue
+        :lagging(best) => "has managed only {scale.per_hour(best)}"
+        :untried => "has no record, and may be slower"
+      }
+
+      warnings.add("  Step {index + 1} asks for {scale.per_hour(segment.keyed.rate)}. ")
+      warnings.add("From {stretch.from} to {scale.degrees(stretch.to)} the kiln {finding}.\n")
+    }
+  }
+
+  if warnings.is_empty() { return "The kiln has managed all of these rates before.\n" }
+  "Compared with past firings:\n{warnings}"
+}
+
 pub fn reason(refusal: Refusal, studio: Studio, tolerance: Percent) -> Text {
   match refusal {
     :beyond_limit(step, limit) => "line {step.line} {excess(step, limit, studio)}"

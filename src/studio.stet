@@ -1,18 +1,21 @@
 // The studio file, which has what stays the same from one firing to the next. Each line starts
 // with a word that says what it describes.
 import ./fields { Line, Mistake }
+import ./history { History, Record }
 import ./kiln { Controller, Kiln }
 
-pub data Studio { kiln: Kiln, controller: Controller }
+pub data Studio { kiln: Kiln, controller: Controller, history: History }
 
-type Topic = kiln | controller
+type Topic = kiln | controller | managed
 data Entry { topic: Topic, settings: Line }
 
 pub fn Studio.parse(file: Str) -> Studio {
   entries = fields.content_lines(file).map(line => parse_entry(line))
+  kiln = Kiln.parse(only_line(entries, :kiln))
   Studio {
-    kiln: Kiln.parse(only_line(entries, :kiln)),
+    kiln,
     controller: Controller.parse(only_line(entries, :controller)),
+    history: History.of(lines_about(entries, :managed).map(line => Record.parse(line, kiln.scale))),
   }
 }
 

@@ -26,3 +26,8 @@ expect complaint(kiln_line + kiln_line) == (2, "there's already a kiln line")
 expect complaint("kiln") == (1, "scale is missing")
 expect complaint(kiln_line + "controller steps=0") == (2, "steps=0 should be at least 1")
 expect complaint("oven scale=C").1.starts_with("a line should start with one of: kiln, controller")
+
+test "a record has to cover some temperatures" {
+  expect complaint(kiln_line + "controller steps=8\nmanaged from=600,to=600,rate=100")
+    == (3, "from and to should differ")
+}
