@@ -9,6 +9,7 @@ import ./program { Program }
 import ./report
 import ./schedule { Schedule }
 import ./studio { Studio }
+import ./timing { Timeline }
 
 // Fits a firing schedule into a kiln's controller.
 data Options {
@@ -54,8 +55,9 @@ fn run(options: Options) {
     fail Failure { problem: :refused, message }
   }
 
+  timeline = Timeline.of(program, studio.history)
   print(report.numbers_to_key_in(program, studio))
-  print("\n" + report.comparison(program, studio))
+  print("\n" + report.comparison(program, studio) + report.length(timeline))
 }
 
 fn main() -> u8 {

@@ -5,6 +5,7 @@ import ./merging { Obstacle, Percent }
 import ./program { Program, Refusal, Shortfall }
 import ./schedule { Step }
 import ./studio { Studio }
+import ./timing { Timeline }
 import ./units { hours_and_minutes }
 
 pub fn numbers_to_key_in(program: Program, studio: Studio) -> Text {
@@ -53,6 +54,14 @@ pub fn comparison(program: Program, studio: Studio) -> Text {
   if warnings.is_empty() { return "The kiln has managed all of these rates before.\n" }
   "Compared with past firings:\n{warnings}"
 }
+
+pub fn length(timeline: Timeline) -> Text {
+  (shortest, longest) = (rounded(timeline.earliest_end), rounded(timeline.latest_end))
+  if shortest == longest { return "The program runs for {shortest}.\n" }
+  "The program runs for {shortest}, or up to {longest} if the kiln falls behind.\n"
+}
+
+fn rounded(time: Duration) -> Text { hours_and_minutes((time + 30s) / 1m) }
 
 pub fn reason(refusal: Refusal, studio: Studio, tolerance: Percent) -> Text {
   match refusal {

@@ -1,0 +1,37 @@
+import ./history { Record }
+import ./kiln { Controller, StepCount }
+import ./samples { small_kiln, written }
+
+fn timeline(steps: Str, slots: StepCount = 8, records: [Record] = []) -> Timeline {
+  program = Program.fit(written(steps), small_kiln, Controller { steps: slots }, 10)
+  Timeline.of(program, History.of(records))
+}
+
+const glaze = "rate=100,target=520,hold=30 rate=200,target=920,hold=15,attended rate=100,target=820"
+
+test "a stage covers its step's ramp and hold" {
+  expect timeline(glaze) == Timeline {
+    stages: [Stage { line: 2, earliest_start: 5h + 30m, latest_end: 7h + 45m }],
+    earliest_end: 8h + 45m,
+    latest_end: 8h + 45m,
+  }
+}
+
+test "a slow kiln may end a stage later, but may still begin it on time" {
+  records = [
+    Record { from: 20, to: 120, rate: 50 },     // An hour is lost before the stage,
+    Record { from: 720, to: 1000, rate: 100 },  // another during it,
+    Record { from: 900, to: 800, rate: 40 },    // and 72 minutes after it.
+  ]
+
+  expect timeline(glaze, records: records) == Timeline {
+    stages: [Stage { line: 2, earliest_start: 5h + 30m, latest_end: 9h + 45m }],
+    earliest_end: 8h + 45m,
+    latest_end: 11h + 57m,
+  }
+}
+
+test "a stage inside a merged step is timed at the merged rate" {
+  expect timeline("rate=95,target=420 rate=105,target=820,attended rate=100,target=920", 1).stages
+    == [Stage { line: 2, earliest_start: 4h, latest_end: 8h }]
+}
