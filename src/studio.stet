@@ -1,12 +1,13 @@
 // The studio file, which has what stays the same from one firing to the next. Each line starts
 // with a word that says what it describes.
 import ./fields { Line, Mistake }
+import ./free_hours { FreeHours }
 import ./history { History, Record }
 import ./kiln { Controller, Kiln }
 
-pub data Studio { kiln: Kiln, controller: Controller, history: History }
+pub data Studio { kiln: Kiln, controller: Controller, history: History, free_hours: FreeHours }
 
-type Topic = kiln | controller | managed
+type Topic = kiln | controller | managed | free
 data Entry { topic: Topic, settings: Line }
 
 pub fn Studio.parse(file: Str) -> Studio {
@@ -16,6 +17,7 @@ pub fn Studio.parse(file: Str) -> Studio {
     kiln,
     controller: Controller.parse(only_line(entries, :controller)),
     history: History.of(lines_about(entries, :managed).map(line => Record.parse(line, kiln.scale))),
+    free_hours: FreeHours.parse(lines_about(entries, :free)),
   }
 }
 
