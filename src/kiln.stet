@@ -25,13 +25,19 @@ pub fn Kiln.rate_limit(self, from: Temperature, target: Temperature) -> Rate {
 }
 
 pub type StepCount = Int where it >= 1
-pub data Controller { steps: StepCount, max_hold: Minutes = longest_hold }
+
+pub data Controller {
+  steps: StepCount,
+  max_hold: Minutes = longest_hold,
+  has_delay_timer: Bool = false,
+}
 
 pub fn Controller.parse(line: Line) -> Controller {
-  settings = Fields.parse(line, ["steps", "max_hold"])
+  settings = Fields.parse(line, ["steps", "max_hold", "delay_timer"])
   Controller {
     steps: settings.required("steps", parse_step_count),
     max_hold: settings.optional("max_hold", units.parse_minutes) else longest_hold,
+    has_delay_timer: settings.flag("delay_timer"),
   }
 }
 

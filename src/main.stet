@@ -1,31 +1,39 @@
-// kilnfit SCHEDULE --studio FILE [--tolerance PERCENT]
+// kilnfit SCHEDULE --studio FILE [--tolerance PERCENT] [--from TIME]
 //
 // Reads the files and prints the report. Everything else is in modules that take plain values.
 import cli
 import io
+import system
+import zone { Zone }
 import ./fields { Mistake }
 import ./merging { Percent }
 import ./program { Program }
 import ./report
 import ./schedule { Schedule }
+import ./starts
 import ./studio { Studio }
 import ./timing { Timeline }
 
-// Fits a firing schedule into a kiln's controller.
+// Fits a firing schedule into a kiln's controller, and finds when to start it.
 data Options {
   schedule: cli.File,
-  studio: cli.File,         // the file that describes your kiln
+  studio: cli.File,         // the file that describes your kiln and your free hours
   tolerance: Percent = 10,  // how far a merge may change a rate
+  from: zone.LocalTime?,    // the earliest start, as 2027-01-08T18:00, if not now
 }
 
 Options is cli.Cli {
-  schedule as "SCHEDULE", studio as "--studio FILE", tolerance as "--tolerance PERCENT"
+  schedule as "SCHEDULE",
+  studio as "--studio FILE",
+  tolerance as "--tolerance PERCENT",
+  from as "--from TIME"
 }
 
 table Problem | exit_code: u8 {
   refused     | 1
   bad_input   | 2
-  lost_output | 3
+  no_start    | 3
+  lost_output | 4
 }
 
 type Failure { problem: Problem, message: Text }
@@ -47,7 +55,18 @@ fn print(text: Str) {
   }
 }
 
+fn earliest_start(from: zone.LocalTime?, local: Zone) -> Moment {
+  wall = from else return Clock.now()
+  match local.to_moment(wall) {
+    :unique(moment) | :ambiguous(moment, _) | :skipped(_, moment) => moment
+  }
+}
+
 fn run(options: Options) {
+  local = zone.local(system.time_zone()) catch e {
+    fail Failure { problem: :bad_input, message: "{e}" }
+  }
+
   studio = load(options.studio, text => Studio.parse(text))
   schedule = load(options.schedule, text => Schedule.parse(text, studio.kiln))
   program = Program.fit(schedule, studio.kiln, studio.controller, options.tolerance) catch refusal {
@@ -58,6 +77,18 @@ fn run(options: Options) {
   timeline = Timeline.of(program, studio.history)
   print(report.numbers_to_key_in(program, studio))
   print("\n" + report.comparison(program, studio) + report.length(timeline))
+
+  // The numbers are still of use to someone who can change her plans, so they're printed first.
+  ranges = starts.find(
+    timeline,
+    studio,
+    earliest_start(options.from, local),
+    local,
+  ) catch no_start {
+    fail Failure { problem: :no_start, message: report.why_no_start(no_start, timeline, studio) }
+  }
+
+  print("\n" + report.start_times(ranges, timeline, local))
 }
 
 fn main() -> u8 {

@@ -6,10 +6,17 @@ const usual_studio = """
   controller steps=3,max_hold=99:59
   managed from=20,to=1260,rate=300
   managed from=1260,to=20,rate=150
+  free days=mon-sun,from=0:00,to=24:00
   """
 
 fn with_files(schedule: Str, studio: Str = usual_studio, scene: fn()) {
-  scenarios.run(main, autostart: false, files: [("glaze", schedule), ("studio", studio)], scene)
+  scenarios.run(
+    main,
+    autostart: false,
+    settings: ["TZ=GMT0BST,M3.5.0/1,M10.5.0"],
+    files: [("glaze", schedule), ("studio", studio)],
+    scene,
+  )
 }
 
 fn fit(options: Str = "") -> CommandResult { run_command("glaze --studio studio {options}") }
@@ -75,6 +82,7 @@ test "rates are compared with what the kiln has managed" with scenarios {
     controller steps=3
     managed from=68,to=1800,rate=400
     managed from=1800,to=2100,rate=180
+    free days=sat,from=9:00,to=17:00
     """
 
   expected = """
@@ -127,6 +135,68 @@ test "a schedule that can't be merged enough is refused, with each reason" with 
     """
 
   with_files(schedule, scene: () => { expect fit() == refused(reason) })
+}
+
+const weekend_studio = """
+  kiln scale=C,max_temp=1260,max_rate=300
+  managed from=920,to=1020,rate=50
+  free days=fri,from=18:00,to=23:00
+  free days=sat-sun,from=8:00,to=12:00
+
+  """
+
+// The peak step begins after nine hours, and ends after 10:30 to 11:30.
+const overnight = "rate=100,target=920\nrate=100,target=1020,hold=30,attended"
+
+test "if no start will do, the numbers are printed with the reason" with scenarios {
+  reason = """
+    kilnfit: no start time suits your free hours. You would have to be there:
+      to press start, since the controller has no delay_timer
+      from 9:00 to 11:30 after the start, for line 2
+
+    """
+
+  with_files(overnight, weekend_studio + "controller steps=8", () => {
+    run = fit("--from 2027-01-07T12:00")
+    expect run.exit_code == 3 and run.stderr == reason
+    expect run.stdout.starts_with("Key in 2 steps") and not run.stdout.contains("Start")
+  })
+}
+
+test "without a delay timer, the start is in her free hours too" with scenarios {
+  studio = weekend_studio + "controller steps=8\nfree days=fri,from=23:00,to=23:20"
+  with_files(overnight, studio, () => {
+    expect paragraph(2, "--from 2027-01-07T12:00").lines()[1..] == ["  Fri 8 Jan 23:00 to 23:19"]
+  })
+}
+
+test "the start times are listed, and one is laid out" with scenarios {
+  suggested = """
+    Suggested start: Fri 8 Jan 09:30
+      Be there for line 2: Fri 8 Jan 18:30 to 21:00
+      The program ends by Fri 8 Jan 21:00.
+    """
+
+  listed = """
+    Start times that suit your free hours:
+      Fri 8 Jan 09:00 to 11:30
+      Fri 8 Jan 23:00 to Sat 9 Jan 00:30
+      Sat 9 Jan 23:00 to Sun 10 Jan 00:30
+    """
+
+  with_files(overnight, weekend_studio + "controller steps=8,delay_timer", () => {
+    expect paragraph(2, "--from 2027-01-07T12:00") == listed
+    expect paragraph(3, "--from 2027-01-07T12:00") == suggested
+  })
+}
+
+test "a firing that runs while the clocks change is started earlier or later" with scenarios {
+  with_files(overnight, weekend_studio + "controller steps=8,delay_timer", () => {
+    expect paragraph(2, "--from 2027-03-27T12:00").lines()[1] == "  Sat 27 Mar 22:00 to 23:30"
+    expect paragraph(2, "--from 2027-10-30T12:00").lines()[1] == "  Sun 31 Oct 00:00 to 01:30 BST"
+    expect fit("--from 9999-12-30T12:00").stderr
+      == "kilnfit: the firing could run past the year 9999\n"
+  })
 }
 
 test "bad input is reported with its file and line" with scenarios {

@@ -1,9 +1,12 @@
 // The wording of what the command prints.
 import unicode
+import zone { Zone }
+import ./free_hours { Span }
 import ./limits { Limit }
 import ./merging { Obstacle, Percent }
 import ./program { Program, Refusal, Shortfall }
 import ./schedule { Step }
+import ./starts { NoStart }
 import ./studio { Studio }
 import ./timing { Timeline }
 import ./units { hours_and_minutes }
@@ -62,6 +65,59 @@ pub fn length(timeline: Timeline) -> Text {
 }
 
 fn rounded(time: Duration) -> Text { hours_and_minutes((time + 30s) / 1m) }
+
+// Lists the start times, and then lays out the firing for one of the earliest.
+pub fn start_times(ranges: [Span], timeline: Timeline, local: Zone) -> Text {
+  require ranges.size > 0
+
+  var text = "Start times that suit your free hours:\n"
+  for range in ranges { text.add("  {show_span(range, local)}\n") }
+
+  start = starts.suggestion(ranges[0])
+  text.add("\nSuggested start: {show_time(start, local)}\n")
+  for stage in timeline.stages {
+    attended = Span {
+      from: (start + stage.earliest_start).round_down(1m),
+      to: (start + stage.latest_end).round_up(1m),
+    }
+
+    text.add("  Be there for line {stage.line}: {show_span(attended, local)}\n")
+  }
+
+  text + "  The program ends by {show_time((start + timeline.latest_end).round_up(1m), local)}.\n"
+}
+
+// Names the zone only in the hour that the clocks show twice.
+fn show_time(moment: Moment, local: Zone, pattern: Str = "%a %-d %b %H:%M") -> Text {
+  is_repeated = local.to_moment(local.to_local(moment)) is :ambiguous(_, _)
+  local.format(if is_repeated { "{pattern} %Z" } else { "{pattern}" }, moment)
+}
+
+fn show_span(span: Span, local: Zone) -> Text {
+  from = show_time(span.from, local)
+  if span.from == span.to { return from }
+
+  is_one_day = local.to_local(span.from).date == local.to_local(span.to).date
+  to = if is_one_day { show_time(span.to, local, "%H:%M") } else { show_time(span.to, local) }
+  "{from} to {to}"
+}
+
+pub fn why_no_start(no_start: NoStart, timeline: Timeline, studio: Studio) -> Text {
+  if no_start is :past_the_calendar { return "the firing could run past the year 9999" }
+
+  var text = "no start time suits your free hours. You would have to be there:"
+  if not studio.controller.has_delay_timer {
+    text.add("\n  to press start, since the controller has no delay_timer")
+  }
+
+  for stage in timeline.stages {
+    from = hours_and_minutes(stage.earliest_start / 1m)
+    to = hours_and_minutes(stage.latest_end.round_up(1m) / 1m)
+    text.add("\n  from {from} to {to} after the start, for line {stage.line}")
+  }
+
+  text
+}
 
 pub fn reason(refusal: Refusal, studio: Studio, tolerance: Percent) -> Text {
   match refusal {

@@ -1,12 +1,34 @@
 // The start times that put every attended stage within the owner's free time.
+import time
+import zone { Zone }
 import ./free_hours { Span }
-import ./timing { Stage }
+import ./studio { Studio }
+import ./timing { Stage, Timeline }
 
 // Starts are looked for over one week, since the free hours then repeat.
-pub const search_minutes = 7 * 24 * 60
+const search_minutes = 7 * 24 * 60
 
 // How far into a range the suggested start is, so that being a little early or late does no harm.
 const margin = 30m
+
+// Without a delay timer, someone has to be there for the first minute. No line describes that.
+const pressing_start = Stage { line: 0, earliest_start: 0s, latest_end: 1m }
+
+pub type NoStart = never_free | past_the_calendar
+
+// Returns the ranges of good start times in the week from a time. There's at least one.
+pub fn find(timeline: Timeline, studio: Studio, from: Moment, local: Zone) -> List<Span> {
+  // A day's slack covers the rounding of `from`, and any offset from UTC.
+  period = Span { from, to: from + 1m * search_minutes + timeline.latest_end + 24h }
+  if period.to > Moment.from_ms(time.max_millis) { fail NoStart.past_the_calendar }
+
+  var stages = timeline.stages
+  if not studio.controller.has_delay_timer { stages.push(pressing_start) }
+
+  starts = suitable(candidates(from), stages, studio.free_hours.during(period, local))
+  if starts.is_empty() { fail NoStart.never_free }
+  ranges(starts)
+}
 
 spec fn is_free_throughout(free: [Span], start: Moment, stage: Stage) -> Bool {
   any span in free {
@@ -31,7 +53,7 @@ fn is_attendable(free: [Span], start: Moment, stage: Stage) -> Bool {
 }
 
 // Returns the candidates that suit every stage.
-pub fn suitable(candidates: [Moment], stages: [Stage], free: [Span]) -> List<Moment> {
+fn suitable(candidates: [Moment], stages: [Stage], free: [Span]) -> List<Moment> {
   claim every start in result {
     every stage in stages { is_free_throughout(free, start, stage) }
   }
@@ -47,12 +69,12 @@ pub fn suitable(candidates: [Moment], stages: [Stage], free: [Span]) -> List<Mom
 }
 
 // Every whole minute of the week that begins at this time.
-pub fn candidates(from: Moment) -> List<Moment> {
+fn candidates(from: Moment) -> List<Moment> {
   List.filled_by(search_minutes, minute => from.round_up(1m) + 1m * minute)
 }
 
 // Joins starts that are a minute apart.
-pub fn ranges(starts: [Moment]) -> List<Span> {
+fn ranges(starts: [Moment]) -> List<Span> {
   var joined = List<Span>()
   for start in starts {
     if edit joined.last() is some(last) and last.to + 1m == start {

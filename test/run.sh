@@ -19,6 +19,7 @@ expect_text() {
 }
 
 printf 'kiln scale=C,max_temp=1260,max_rate=300\ncontroller steps=8\n' > studio
+echo 'free days=sat,from=9:00,to=17:00' >> studio
 echo 'rate=100,target=600,hold=20' > schedule
 expect_exit 0 "$PROGRAM" schedule --studio studio
 expect_text out '1        100        600       0:20'
