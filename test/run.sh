@@ -30,3 +30,18 @@ expect_text err 'schedule:1: unknown key "temp"'
 
 expect_exit 0 "$PROGRAM" --help
 expect_text out usage
+
+# 12 hours after 20:00 is 09:00 on the morning that the clocks go forward.
+cat > studio <<'END'
+kiln scale=C,max_temp=1260,max_rate=300
+controller steps=8,delay_timer
+free days=sun,from=9:00,to=10:00
+END
+printf 'rate=100,target=1220\nrate=100,target=1220,hold=1h,attended\n' > schedule
+export TZ=CET-1CEST,M3.5.0,M10.5.0/3
+expect_exit 0 "$PROGRAM" schedule --studio studio --from 2027-03-26T00:00
+expect_text out 'Suggested start: Sat 27 Mar 20:00'
+
+if [ -w /dev/full ]; then
+  expect_exit 4 sh -c '"$PROGRAM" schedule --studio studio > /dev/full'
+fi

@@ -1,0 +1,25 @@
+#!/bin/sh
+# Runs the built program, $PROGRAM, on schedules far larger than anyone writes.
+set -eu
+
+studio() {
+  echo 'kiln scale=C,max_temp=9999,max_rate=9999'
+  echo "controller steps=$1"
+  echo 'managed from=20,to=9999,rate=110'
+  echo 'free days=mon-sun,from=0:00,to=24:00'
+}
+
+# A step for every degree, any of which could be merged with any other.
+awk 'BEGIN { for (t = 21; t <= 9999; t++) print "rate=" 100 + t * 7 % 20 ",target=" t ",attended" }' > climb
+studio 8 > small
+"$PROGRAM" climb --studio small > out
+grep -q '^Key in 8 steps' out
+grep -Eq '^ +8 +[0-9]+ +9999 ' out
+
+# The slowest rate and the longest hold, until the calendar runs out.
+awk 'BEGIN { for (i = 0; i < 2000; i++) print "rate=1,target=9999,hold=9999h\nrate=1,target=20,hold=9999h" }' > endless
+studio 9999 > large
+code=0
+"$PROGRAM" endless --studio large > out 2> err || code=$?
+test "$code" = 3
+grep -q 'past the year 9999' err
