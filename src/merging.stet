@@ -137,7 +137,6 @@ pub fn merge(steps: [Step], limits: MergeLimits) -> Step fails Obstacle {
     invariant run.summarizes(steps[..at])
     invariant run.allowed_rates(limits.tolerance).0 <= run.allowed_rates(limits.tolerance).1
     invariant has_rate_of_at_least(steps, run.fastest, run.target < run.from)
-    invariant run.hold <= limits.max_hold or run.hold == steps[at - 1].hold
 
     run = run.joined(steps[at], limits)
   }

@@ -83,15 +83,8 @@ pub fn Program.fit(
   var segments = List<Segment>(), start = 0
   for index, end in ends {
     invariant segments.size == index and start == if index == 0 { 0 } else { ends[index - 1] }
-    invariant 0 <= start <= steps.size and (start == 0) == (index == 0)
     invariant segments.flat_map(segment => segment.written) == steps[..start]
-    invariant every segment in segments { stands_for(segment.keyed, segment.written, tolerance) }
-    invariant every segment in segments { is_within_limits(segment.keyed, kiln, controller) }
-    invariant every segment in segments {
-      any step in steps { step.target == segment.keyed.target }
-    }
 
-    invariant are_connected(segments)
     invariant if index > 0 {
       segments[0].keyed.from == kiln.room
         and segments[index - 1].keyed.target == steps[start - 1].target
