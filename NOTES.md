@@ -21,3 +21,18 @@ SPEC.md is a short brief, so these were decided without the owner.
 5. Whichever of the offered times I start at, I'm free for all of every attended stage, even if the
    kiln is as slow as its records say.
 6. A mistyped key or a stray unit is refused, and never guessed at.
+
+## Other rules
+- A step beyond a stated limit is refused, and never slowed or lowered to fit. So is a target below
+  room temperature.
+- A key that's given twice is refused, and so is a value on a flag, as in `protected=no`.
+- A merged ramp takes as long as the written ones did, or as nearly so as the tolerance allows.
+- "Most alike" means the least time, over all merges, between firing each merged ramp at its slowest
+  written rate and at its fastest. The records and the free hours play no part in that choice.
+- A step whose target is where the kiln already is counts as a hold. It can join the step before it,
+  but no ramp can join it afterward.
+- An attended step may be merged. Only its own part of the merged ramp is then attended.
+- Every firing is timed from room temperature, and ends with its last step, not when the kiln is cool.
+- The suggested start is 30 minutes into the earliest range, or in its middle if that's sooner.
+- A `--from` that the clocks show twice means the first, and one that they skip is moved forward.
+- A firing that could run past the year 9999 gets no start time.
