@@ -190,6 +190,22 @@ test "the start times are listed, and one is laid out" with scenarios {
   })
 }
 
+test "a stage that exactly fills her free time is offered, whatever the rates" with scenarios {
+  studio = """
+    kiln scale=C,max_temp=1260,max_rate=300
+    controller steps=8,delay_timer
+    free days=sat,from=9:00,to=10:00
+    """
+
+  // The first two steps take 4/7 and 3/7 of an hour.
+  schedule = "rate=140,target=100\nrate=140,target=160\nrate=140,target=300,attended"
+  with_files(schedule, studio, () => {
+    expect paragraph(2, "--from 2027-01-07T12:00").lines()[1..] == ["  Sat 9 Jan 08:00"]
+    expect paragraph(3, "--from 2027-01-07T12:00").lines()[1]
+      == "  Be there for line 3: Sat 9 Jan 09:00 to 10:00"
+  })
+}
+
 test "a firing that runs while the clocks change is started earlier or later" with scenarios {
   with_files(overnight, weekend_studio + "controller steps=8,delay_timer", () => {
     expect paragraph(2, "--from 2027-03-27T12:00").lines()[1] == "  Sat 27 Mar 22:00 to 23:30"

@@ -35,3 +35,11 @@ test "a stage inside a merged step is timed at the merged rate" {
   expect timeline("rate=95,target=420 rate=105,target=820,attended rate=100,target=920", 1).stages
     == [Stage { line: 2, earliest_start: 4h, latest_end: 8h }]
 }
+
+test "fractions of a microsecond add up, and a stage is rounded outward" {
+  // A degree at this rate takes 25,714,285 and 5/7 microseconds.
+  climb = List.filled_by(14, at => "rate=140,target={21 + at},attended").join(" ")
+  stages = timeline(climb, 14).stages
+  expect stages[1] == Stage { line: 2, earliest_start: 25_714_285us, latest_end: 51_428_572us }
+  expect stages[7].earliest_start == 3m and stages[13].latest_end == 6m
+}
