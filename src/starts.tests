@@ -1,3 +1,4 @@
+import ./kiln { Controller }
 import ./program { Program }
 import ./samples { written }
 
@@ -33,81 +34,187 @@ expect offered([stage(0s, 0s)], []).is_empty()
 expect candidates(at(5) + 1s)[0] == at(6)
 expect suggestion(span(10, 21)) == at(15) and suggestion(span(10, 600)) == at(40)
 
-// These rates all cover a degree in a whole number of seconds, so the model's times are exact.
+// Most of these rates can be merged, and cover a degree in no whole number of microseconds. Even
+// so, the moves often add up to a whole minute, where any error in rounding shows.
 table DrawnRate | rate: Int {
-  slow          | 60
-  medium        | 120
-  quick         | 200
-  fast          | 300
+  a             | 140
+  b             | 130
+  c             | 143
+  d             | 154
+  e             | 60
+  f             | 300
 }
 
-type Level = Int where 0 <= it <= 4
+table Move | degrees: Int {
+  up       | 80
+  less_up  | 60
+  nudge    | 10
+  even_up  | 70
+  far_up   | 130
+  stay     | 0
+  down     | -70
+}
+
+table Hold | minutes: Int {
+  a        | 0
+  b        | 0
+  c        | 0
+  short    | 1
+  long     | 95
+}
+
+type Level = Int where 0 <= it <= 9
+type Day = Int where 0 <= it <= 6
 type Hour = Int where 0 <= it <= 23
-type Hold = Int where 0 <= it <= 90
-data DrawnStep { rate: DrawnRate, target: Level, hold: Hold, is_attended: Bool }
+type FewSlots = Int where 1 <= it <= 5
+data DrawnStep { rate: DrawnRate, move: Move, hold: Hold, is_attended: Bool }
 data DrawnRecord { rate: DrawnRate, from: Level, to: Level } where from != to
-type FewSteps = List<DrawnStep> where 1 <= it.size <= 4
+type FewSteps = List<DrawnStep> where 1 <= it.size <= 5
+type FewRecords = List<DrawnRecord> where it.size <= 4
 
-fn temperature(level: Int) -> Int { 20 + 70 * level }
+// She's home for 1 to 23 hours from 20 past an hour, on each of 1 to 7 days.
+data Window { first_day: Day, more_days: Day, from: Hour, hours: Hour } where hours > 0
+type FewWindows = List<Window> where 1 <= it.size <= 3
 
-// Fires the steps a degree at a time, as fast as programmed and as slowly as recorded. Returns
-// the seconds after the start between which someone has to be there.
-fn model_attendance(steps: [DrawnStep], records: [DrawnRecord]) -> List<(Int, Int)> {
-  var attendance: List<(Int, Int)> = [(0, 60)]
-  var degree = 20, early = 0, late = 0
+fn temperature(level: Int) -> Int { 20 + 45 * level }
+
+fn studio_of(records: [DrawnRecord], windows: [Window], has_delay_timer: Bool) -> Studio {
+  var file = "kiln scale=C,max_temp=1260,max_rate=300\ncontroller steps=5"
+  file.add(if has_delay_timer { ",delay_timer\n" } else { "\n" })
+  for record in records {
+    (from, to) = (temperature(record.from), temperature(record.to))
+    file.add("managed from={from},to={to},rate={record.rate.rate}\n")
+  }
+
+  names = ["mon", "tue", "wed", "thu", "fri", "sat", "sun"]
+  for window in windows {
+    days = "{names[window.first_day]}-{names[(window.first_day + window.more_days) % 7]}"
+    file.add("free days={days},from={window.from}:20,to={(window.from + window.hours) % 24}:20\n")
+  }
+
+  Studio.parse(file)
+}
+
+// Fits the steps into this many slots, or else as few more as will do.
+fn program_of(steps: [DrawnStep], slots: FewSlots, studio: Studio) -> Program {
+  var lines = List<Text>(), target = 20
   for step in steps {
-    (began, target) = (early, temperature(step.target))
-    while degree != target {
-      next = degree + (target - degree).sign()
-      covering = records.filter(record => {
-        (from, to) = (temperature(record.from), temperature(record.to))
-        from <= degree < next <= to or from >= degree > next >= to
-      })
+    target = max(target + step.move.degrees, 20)
+    attended = if step.is_attended { ",attended" } else { "" }
+    lines.push("rate={step.rate.rate},target={target},hold={step.hold.minutes}{attended}")
+  }
 
-      best = covering.map(record => record.rate.rate).max() else step.rate.rate
-      early += 3600 / step.rate.rate
-      late += 3600 / min(best, step.rate.rate)
-      degree = next
+  schedule = written(lines.join(" "))
+  for count in slots..=5 {
+    return Program.fit(schedule, studio.kiln, Controller { steps: count }, 10) catch _ { continue }
+  }
+
+  panic("five steps fit in five slots")
+}
+
+// Fires the program a degree at a time, as fast as it's keyed in and as slowly as recorded, in
+// exact fractions of a minute. Returns the minutes after the start between which someone has to be
+// there.
+fn model_attendance(program: Program, records: [DrawnRecord]) -> List<(Int, Int)> {
+  var minute: i128 = 1
+  for segment in program.segments { minute *= segment.keyed.rate }
+  for record in records { minute *= record.rate.rate }
+
+  var attendance = List<(Int, Int)>(), degree = 20, early: i128 = 0, late: i128 = 0
+  for segment in program.segments {
+    rate = Int(segment.keyed.rate)
+    for step in segment.written {
+      began = early
+      while degree != step.target {
+        next = degree + (step.target - degree).sign()
+        covering = records.filter(record => {
+          (from, to) = (temperature(record.from), temperature(record.to))
+          from <= degree < next <= to or from >= degree > next >= to
+        })
+
+        best = covering.map(record => record.rate.rate).max() else rate
+        early += 60 * minute / rate
+        late += 60 * minute / min(best, rate)
+        degree = next
+      }
+
+      early += minute * step.hold
+      late += minute * step.hold
+      if step.is_attended {
+        attendance.push((Int(began / minute), Int((late + minute - 1) / minute)))
+      }
     }
-
-    early += 60 * step.hold
-    late += 60 * step.hold
-    if step.is_attended { attendance.push((began, late)) }
   }
 
   attendance
 }
 
+// Each begins at midnight UTC on a Monday. London's clocks change at 01:00 UTC on the Sunday.
+table Week | monday: Str  | offset: Int | offset_after: Int {
+  winter   | "2027-01-04" | 0           | 0
+  spring   | "2027-03-22" | 0           | 60
+  autumn   | "2027-10-25" | 60          | 0
+}
+
+const day = 24 * 60
+
+// For each minute from the start of the week, how many minutes she's then home for.
+fn model_time_at_home(week: Week, windows: [Window], minutes: Size) -> List<Int> {
+  var on_the_clock = List.filled(7 * day, false)
+  for window in windows {
+    for nth in 0..=window.more_days {
+      arrives = (window.first_day + nth) * day + window.from * 60 + 20
+      for minute in arrives..arrives + window.hours * 60 { on_the_clock[minute % (7 * day)] = true }
+    }
+  }
+
+  var left = List.filled(minutes + 1, 0)
+  for minute in reverse 0..minutes {
+    offset = if minute < 6 * day + 60 { week.offset } else { week.offset_after }
+    if on_the_clock[(minute + offset) % (7 * day)] { left[minute] = left[minute + 1] + 1 }
+  }
+
+  left
+}
+
 test "the starts are those at which a model of the firing finds her home" (
   steps: FewSteps,
-  records: List<DrawnRecord>,
-  home_from: Hour,
+  slots: FewSlots,
+  records: FewRecords,
+  windows: FewWindows,
+  has_delay_timer: Bool,
+  week: Week,
+  first_hour: Hour,
 ) {
-  var file = "kiln scale=C,max_temp=300,max_rate=300\ncontroller steps=4\n"
-  file.add("free days=mon-sun,from={home_from}:00,to={(home_from + 14) % 24}:00\n")
-  for record in records {
-    file.add(
-      "managed from={temperature(record.from)},to={temperature(record.to)},rate={record.rate.rate}\n"
-    )
-  }
+  studio = studio_of(records, windows, has_delay_timer)
+  program = program_of(steps, slots, studio)
+  london = zone.parse_posix("GMT0BST,M3.5.0/1,M10.5.0") else panic("that's a zone")
+  monday = time.parse("{week.monday}T00:00:00Z") else panic("that's a time")
+  first = day + first_hour * 60
+  timeline = Timeline.of(program, studio.history)
+  found = find(timeline, studio, monday + 1m * first - 1s, london) catch :never_free { [] }
 
-  lines = steps.map(step => {
-    attended = if step.is_attended { ",attended" } else { "" }
-    "rate={step.rate.rate},target={temperature(step.target)},hold={step.hold}{attended}"
+  var attendance = model_attendance(program, records), expected = List<Span>()
+  expect attendance == timeline.stages.map(stage => {
+    (stage.earliest_start / 1m, stage.latest_end.round_up(1m) / 1m)
   })
 
-  studio = Studio.parse(file)
-  program = Program.fit(written(lines.join(" ")), studio.kiln, studio.controller, 10)
-  timeline = Timeline.of(program, studio.history)
-  found = find(timeline, studio, at(0), Zone.new_utc()) catch :never_free { [] }
-
-  attendance = model_attendance(steps, records)
-  for minute in 0..24 * 60 {
+  if not has_delay_timer { attendance.push((0, 1)) }
+  home_for = model_time_at_home(week, windows, first + 9 * day)
+  for start in first..first + 7 * day {
+    // A stage that takes no time may also be at the moment that she leaves.
     is_home = attendance.all(((from, to)) => {
-      since_arriving = (minute * 60 + from - home_from * 3600).floor_mod(24 * 3600)
-      since_arriving + to - from <= 14 * 3600
+      home_for[start + from] >= max(to - from, 1) or from == to and home_for[start + from - 1] > 0
     })
 
-    expect found.any(range => range.from <= at(minute) <= range.to) == is_home
+    if not is_home { continue }
+    moment = monday + 1m * start
+    if edit expected.last() is some(last) and moment - last.to == 1m {
+      last.to = moment
+    } else {
+      expected.push(Span { from: moment, to: moment })
+    }
   }
+
+  expect found == expected
 }
