@@ -26,7 +26,8 @@ SPEC.md is a short brief, so these were decided without the owner.
 - A step beyond a stated limit is refused, and never slowed or lowered to fit. So is a target below
   room temperature.
 - A key that's given twice is refused, and so is a value on a flag, as in `protected=no`.
-- A merged ramp takes as long as the written ones did, or as nearly so as the tolerance allows.
+- A merged ramp takes about as long as the written ones did: of the whole rates that the tolerance
+  allows, it gets the one nearest their average.
 - "Most alike" means the least time, over all merges, between firing each merged ramp at its slowest
   written rate and at its fastest. The records and the free hours play no part in that choice.
 - A step whose target is where the kiln already is counts as a hold. It can join the step before it,

@@ -16,3 +16,9 @@ test "but not if that would rule out a merge that's needed" {
 
 expect ends(climb, 4) == [1, 2, 3, 4]
 expect ends(climb, 1) is none
+
+test "the tolerance that's needed may be anything up to 100" {
+  limits = MergeLimits { tolerance: 10, max_hold: 600 }
+  steps = written("rate=1,target=30 rate=300,target=600").steps
+  expect tolerance_needed(steps, 1, limits) == 100 and tolerance_needed(steps, 2, limits) == 0
+}

@@ -91,3 +91,87 @@ test "a schedule is refused only if no merging would fit it" (drawn: FewSteps, s
     expect segment.keyed.hold == segment.written.sum(step => Int(step.hold))
   }
 }
+
+test "a refusal advises the least tolerance that would do" (drawn: FewSteps, slots: FewSlots) {
+  schedule = schedule_of(drawn)
+  controller = Controller { steps: slots, max_hold: 100 }
+  _ = Program.fit(schedule, small_kiln, controller, each(0, 10)) catch refusal {
+    :too_many_steps(shortfall) = refusal else panic("every drawn step is within the limits")
+    if shortfall.tolerance_needed is some(needed) {
+      expect Program.fit(schedule, small_kiln, controller, needed) succeeds
+      expect not model_fits(schedule.steps, slots, needed - 1)
+    } else {
+      expect not model_fits(schedule.steps, slots, 100)
+    }
+
+    return
+  }
+}
+
+// Every drawn rate divides this, so a ramp's time is exact in these parts of an hour.
+const parts_per_hour = 1_098_900
+
+fn model_time(steps: [Step], rate: fn(Step) -> Int) -> Int {
+  steps.sum(step => (step.target - step.from).abs() * parts_per_hour / rate(step))
+}
+
+fn ramp_rates(steps: [Step]) -> List<Int> {
+  steps.filter(step => step.target != step.from).map(step => Int(step.rate))
+}
+
+fn allowed_rates(steps: [Step], tolerance: Int) -> List<Int> {
+  List.filled_by(46, above => 90 + above).filter(rate => model_allows(steps, rate, tolerance))
+}
+
+// How unlike the steps are, in the words of NOTES.md.
+fn model_unlikeness(steps: [Step]) -> Int {
+  (some(slowest), some(fastest)) = (ramp_rates(steps).min(), ramp_rates(steps).max()) else return 0
+  model_time(steps, _ => slowest) - model_time(steps, _ => fastest)
+}
+
+// Tries every way to divide the steps among exactly this many slots.
+fn model_least_unlikeness(steps: [Step], slots: Int, tolerance: Int) -> Int? {
+  if slots == 0 {
+    return if steps.is_empty() { 0 } else { none }
+  }
+
+  var totals = List<Int>()
+  for end in 1..=steps.size {
+    if allowed_rates(steps[..end], tolerance).is_empty() { continue }
+    rest = model_least_unlikeness(steps[end..], slots - 1, tolerance) else continue
+    totals.push(model_unlikeness(steps[..end]) + rest)
+  }
+
+  totals.min()
+}
+
+test "the steps that are merged are the most alike" (drawn: FewSteps) {
+  schedule = schedule_of(drawn)
+  tolerance: Percent = each(10, 25)
+  for slots in 1..=drawn.size {
+    controller = Controller { steps: slots, max_hold: 100 }
+    program = Program.fit(schedule, small_kiln, controller, tolerance) catch _ { continue }
+    expect program.segments.sum(segment => model_unlikeness(segment.written))
+      == model_least_unlikeness(schedule.steps, slots, tolerance)
+  }
+}
+
+test "a merged rate is the allowed one that's nearest the written ramps' average" (
+  drawn: FewSteps,
+) {
+  tolerance: Percent = each(10, 25)
+  for slots in 1..=drawn.size {
+    controller = Controller { steps: slots, max_hold: 100 }
+    program = Program.fit(schedule_of(drawn), small_kiln, controller, tolerance) catch _ {
+      continue
+    }
+
+    for segment in program.segments {
+      // A rate's miss is how far it would go in the written time, less how far it has to.
+      time = model_time(segment.written, step => step.rate)
+      distance = model_time(segment.written, _ => 1)
+      misses = allowed_rates(segment.written, tolerance).map(rate => (rate * time - distance).abs())
+      expect (segment.keyed.rate * time - distance).abs() == misses.min()
+    }
+  }
+}
