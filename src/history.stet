@@ -17,17 +17,71 @@ pub fn Record.parse(line: Line, scale: Scale) -> Record {
 // For each degree, the best rate between it and the next one up.
 pub type History { heating: Map<Int, Rate>, cooling: Map<Int, Rate> }
 
+// The best rate between this degree and the next one up, in one direction.
+pub spec fn History.best(self, degree: Int, is_heating: Bool) -> Rate? {
+  if is_heating { @heating.get(degree) } else { @cooling.get(degree) }
+}
+
+spec fn Record.covers(self, degree: Int, is_heating: Bool) -> Bool {
+  if is_heating { @from <= degree < @to } else { @to <= degree < @from }
+}
+
+spec fn is_best_of(best: Rate?, records: [Record], degree: Int, is_heating: Bool) -> Bool {
+  if best is some(rate) {
+    (any record in records { record.covers(degree, is_heating) and record.rate == rate })
+      and every record in records { not record.covers(degree, is_heating) or record.rate <= rate }
+  } else {
+    every record in records { not record.covers(degree, is_heating) }
+  }
+}
+
 pub fn History.of(records: [Record]) -> History {
+  // Each degree has the best rate of the records that cover it, and none if there are none.
+  claim every degree: Int { is_best_of(result.best(degree, true), records, degree, true) }
+  claim every degree: Int {
+    is_best_of(result.best(degree, false), records, degree, false)
+  }
+
   var history = History { heating: Map(), cooling: Map() }
-  for record in records {
-    edit rates = if record.to > record.from { history.heating } else { history.cooling }
-    for degree in min(record.from, record.to)..max(record.from, record.to) {
-      edit best = rates.get_or_insert(degree, record.rate)
-      best = max(best, record.rate)
+  for at, record in records {
+    invariant every degree: Int {
+      is_best_of(history.best(degree, true), records[..at], degree, true)
     }
+
+    invariant every degree: Int {
+      is_best_of(history.best(degree, false), records[..at], degree, false)
+    }
+
+    edit rates = if record.to > record.from { history.heating } else { history.cooling }
+    add_record(edit rates, record)
   }
 
   history
+}
+
+// The best rate at a degree, once the part of a record that's below `end` has been counted.
+spec fn improved(best: Rate?, degree: Int, record: Record, end: Int) -> Rate? {
+  if min(record.from, record.to) <= degree < end {
+    max(best else record.rate, record.rate)
+  } else {
+    best
+  }
+}
+
+fn add_record(edit rates: Map<Int, Rate>, record: Record) {
+  claim every degree: Int {
+    rates.get(degree)
+      == improved((old rates).get(degree), degree, record, max(record.from, record.to))
+  }
+
+  for degree in min(record.from, record.to)..max(record.from, record.to) {
+    invariant every other: Int {
+      rates.get(other) == improved((old rates).get(other), other, record, degree)
+    }
+
+    edit best = rates.get_or_insert(degree, record.rate)
+    best = max(best, record.rate)
+  }
 }
 
 // How a programmed rate compares with the records. `lagging` holds the best that they have.
@@ -36,10 +90,38 @@ pub type Pace = managed | lagging(Rate) | untried
 // A part of a ramp that has one pace throughout.
 pub data Stretch { from: Temperature, to: Temperature, pace: Pace }
 
+// The stretches go from the start of the step's ramp to this temperature, with no gap or overlap.
+pub spec fn lead_to(stretches: [Stretch], step: Step, end: Int) -> Bool {
+  (stretches.last()?.to else step.from) == end and every at, stretch in stretches {
+    stretch.from == (if at == 0 { step.from } else { stretches[at - 1].to })
+      and (step.from <= stretch.from < stretch.to <= step.target
+        or step.from >= stretch.from > stretch.to >= step.target)
+  }
+}
+
+// The stretch's pace is what the records say of each of its degrees.
+pub spec fn History.agrees_with(self, stretch: Stretch, step: Step) -> Bool {
+  every degree in min(stretch.from, stretch.to)..max(stretch.from, stretch.to) {
+    best = @best(degree, step.target > step.from)
+    match stretch.pace {
+      :untried => best is none
+      :managed => best is some(rate) and rate >= step.rate
+      :lagging(rate) => best == rate and rate < step.rate
+    }
+  }
+}
+
 // Divides a step's ramp into stretches, in the order that the kiln passes through them.
 pub fn History.compare(self, step: Step) -> List<Stretch> {
+  claim lead_to(result, step, step.target)
+  claim every stretch in result { @agrees_with(stretch, step) }
+
   var stretches = List<Stretch>(), from = step.from
   while from != step.target {
+    invariant min(step.from, step.target) <= from <= max(step.from, step.target)
+    invariant lead_to(stretches, step, from)
+    invariant every stretch in stretches { @agrees_with(stretch, step) }
+
     to = if step.target > from { from + 1 } else { from - 1 }
     pace = @pace(from, to, step.rate)
     if edit stretches.last() is some(last) and last.pace == pace {
