@@ -1,7 +1,7 @@
 // When each part of a firing happens, counted from its start. The controller never runs ahead of
 // its program, but the kiln may fall behind it, so there's an earliest and a latest time.
 import ./history { History }
-import ./program { Program }
+import ./program { Program, Segment }
 import ./schedule { Step }
 
 // An attended step, with its ramp and its hold.
@@ -20,9 +20,79 @@ const microsecond: i128 = 1_000_000_000_000
 const minute = 60_000_000 * microsecond
 const hour = 60 * minute
 
+spec fn attoseconds(time: Duration) -> Int { time.micros() * 1_000_000_000_000 }
+
+// How long a step takes if the kiln keeps up with it.
+spec fn time_as_keyed(step: Step) -> Int {
+  (step.target - step.from).abs() * attoseconds(1h).ceil_div(step.rate)
+    + step.hold * attoseconds(1m)
+}
+
+// How long a step takes if the kiln passes each degree no faster than its best record there.
+spec fn time_as_recorded(step: Step, history: History) -> Int {
+  ramp_as_recorded(step, history, min(step.from, step.target), max(step.from, step.target))
+    + step.hold * attoseconds(1m)
+}
+
+spec fn ramp_as_recorded(step: Step, history: History, low: Int, high: Int) -> Int {
+  range_list(low, high).sum(degree => attoseconds(1h) / slowest_rate(step, history, degree))
+}
+
+spec fn slowest_rate(step: Step, history: History, degree: Int) -> Int {
+  min(history.best(degree, step.target > step.from) else step.rate, step.rate)
+}
+
+// The stage is from the soonest that steps[at] can begin to the latest that it can end, rounded
+// outward by less than a microsecond.
+spec fn Stage.is_for(self, steps: [Step], at: Int, history: History) -> Bool {
+  require 0 <= at < steps.size
+
+  begins = steps[..at].sum(step => time_as_keyed(step))
+  ends = steps[..at + 1].sum(step => time_as_recorded(step, history))
+  @line == steps[at].line
+    and 0 <= begins - attoseconds(@earliest_start) < attoseconds(1us)
+    and 0 <= attoseconds(@latest_end) - ends < attoseconds(1us)
+}
+
+// The written steps, in order, each with the rate that its segment is keyed in at.
+spec fn at_keyed_rates(segments: [Segment]) -> [Step] {
+  segments.flat_map(segment => segment.written.map(step => Step {
+    ..step,
+    rate: segment.keyed.rate,
+  }))
+}
+
+spec fn are_stages_of(stages: [Stage], steps: [Step], end: Int, history: History) -> Bool {
+  require 0 <= end <= steps.size
+
+  every at in 0..end {
+    if steps[at].is_attended {
+      any stage in stages { stage.is_for(steps, at, history) }
+    }
+  }
+}
+
 pub fn Timeline.of(program: Program, history: History) -> Timeline {
+  spec fired = at_keyed_rates(program.segments)
+
+  // There's a stage for each attended step, in order, and no other.
+  claim result.stages.map(stage => stage.line)
+    == fired.filter(step => step.is_attended).map(step => step.line)
+
+  // Each covers its step's ramp and hold, however the kiln's pace falls between keyed and recorded.
+  claim are_stages_of(result.stages, fired, fired.size, history)
+  claim every stage in result.stages { stage.latest_end <= result.latest_end }
+
+  steps = fired_steps(program)
   var stages = List<Stage>(), earliest: i128 = 0, latest: i128 = 0
-  for step in fired_steps(program) {
+  for at, step in steps {
+    invariant earliest == steps[..at].sum(each => time_as_keyed(each)) and earliest >= 0
+    invariant latest == steps[..at].sum(each => time_as_recorded(each, history)) and latest >= 0
+    invariant stages.map(stage => stage.line)
+      == steps[..at].filter(each => each.is_attended).map(each => each.line)
+    invariant are_stages_of(stages, steps, at, history)
+    invariant every stage in stages { attoseconds(stage.latest_end) < latest + microsecond }
+
     began = earliest
     earliest += programmed_time(step)
     latest += slowest_time(step, history)
@@ -41,28 +111,59 @@ pub fn Timeline.of(program: Program, history: History) -> Timeline {
 // The written steps, at the rates that are keyed in. Each is timed apart, so that a merge doesn't
 // make all of a long ramp attended.
 fn fired_steps(program: Program) -> List<Step> {
+  claim result == at_keyed_rates(program.segments)
+
   program.segments.flat_map(segment => {
     segment.written.map(step => Step { ..step, rate: segment.keyed.rate })
   })
 }
 
 fn programmed_time(step: Step) -> i128 {
+  claim result == time_as_keyed(step) and result >= 0
+
   step.degrees() * ((hour + step.rate - 1) / step.rate) + step.hold * minute
 }
 
 // Where there's no record, the programmed rate is all that there is to go by.
 fn slowest_time(step: Step, history: History) -> i128 {
+  claim result == time_as_recorded(step, history) and result >= 0
+
+  stretches = history.compare(step)
   var time = step.hold * minute
-  for stretch in history.compare(step) {
+  for at, stretch in stretches {
+    spec reached = stretches[..at].last()?.to else step.from
+
+    invariant time >= 0
+    invariant time
+      == step.hold * minute
+        + ramp_as_recorded(step, history, min(step.from, reached), max(step.from, reached))
+
     rate = match stretch.pace {
       :lagging(best) => best
       :managed | :untried => step.rate
     }
 
+    prove reached == stretch.from
+    proof at_one_rate(
+      step,
+      history,
+      min(stretch.from, stretch.to),
+      max(stretch.from, stretch.to),
+      rate,
+    )
     time += (stretch.to - stretch.from).abs() * (hour / rate)
   }
 
   time
+}
+
+proof fn at_one_rate(step: Step, history: History, low: Int, high: Int, rate: Int) {
+  require low <= high and rate > 0
+  require every degree in low..high { slowest_rate(step, history, degree) == rate }
+  decreases high - low
+  claim ramp_as_recorded(step, history, low, high) == (high - low) * (attoseconds(1h) / rate)
+
+  if low < high { at_one_rate(step, history, low, high - 1, rate) }
 }
 
 fn rounded_down(time: i128) -> Duration {
