@@ -63,22 +63,57 @@ fn parse_clock(text: Str) -> ClockMinute {
 // A length of real time that includes both of its ends.
 pub data Span { from: Moment, to: Moment }
 
+// The wall clock shows a free minute of the week. 1970 began three days after a Monday.
+pub spec fn FreeHours.include(self, moment: Moment, local: Zone) -> Bool {
+  wall_seconds = moment.micros().floor_div(1_000_000) + local.offset_at(moment).seconds
+  @is_free[(wall_seconds.floor_div(60) + 3 * minutes_per_day).floor_mod(minutes_per_week)]
+}
+
+// No span is empty, and each ends before any later one begins.
+pub spec fn are_apart(spans: [Span]) -> Bool {
+  every later, span in spans {
+    span.from < span.to and every earlier in 0..later { spans[earlier].to < span.from }
+  }
+}
+
+pub spec fn is_in_one_of(spans: [Span], moment: Moment) -> Bool {
+  any span in spans { span.from <= moment < span.to }
+}
+
+// Within this time of 1970, no arithmetic on a week's Moments is clamped.
+const millennia = 10_000 * 366 * 24h
+
 // Returns the free parts of a period, in order, with some time away between each and the next.
 pub fn FreeHours.during(self, period: Span, local: Zone) -> List<Span> {
+  require Moment.epoch() - millennia <= period.from and period.to <= Moment.epoch() + millennia
+  claim are_apart(result)
+  claim every moment: Moment {
+    is_in_one_of(result, moment) == (period.from <= moment < period.to and @include(moment, local))
+  }
+
   weekly = @weekly_runs()
   var spans = List<Span>(), at = period.from
   while at < period.to {
+    invariant period.from <= at and (at == period.from or at <= period.to)
+    invariant are_apart(spans) and every span in spans { span.to <= at }
+    invariant every moment: Moment {
+      is_in_one_of(spans, moment) == (period.from <= moment < at and @include(moment, local))
+    }
+
     // Take the rest of this week, or just the part before the clocks change.
     offset = 1s * local.offset_at(at).seconds
     monday = a_monday + (at + offset - a_monday).round_down(week) - offset
     end = min(min(monday + week, period.to), local.next_change(at) else period.to)
-    for (since, until) in weekly {
-      span = Span { from: max(monday + since, at), to: min(monday + until, end) }
-      if span.from >= span.to { continue }
-      if edit spans.last() is some(last) and last.to == span.from {
-        last.to = span.to
-      } else {
-        spans.push(span)
+    prove monday <= at < end
+    prove (monday.micros() + offset.micros() - a_monday.micros()).floor_mod(week.micros()) == 0
+    prove every moment: Moment {
+      if at <= moment < end { @include(moment, local) == @is_free[(moment - monday) / 1m] }
+    }
+
+    add_runs(edit spans, weekly, monday, Span { from: at, to: end })
+    prove every moment: Moment {
+      if at <= moment < end {
+        is_in_a_run(weekly, (moment - monday) / 1m) == @include(moment, local)
       }
     }
 
@@ -88,14 +123,85 @@ pub fn FreeHours.during(self, period: Span, local: Zone) -> List<Span> {
   spans
 }
 
-// When each run of free minutes begins and ends, counted from the start of the week.
-fn FreeHours.weekly_runs(self) -> List<(Duration, Duration)> {
-  var runs = List<(Duration, Duration)>(), since = 0s
-  for minutes in @is_free.chunks_by(is_free => is_free) {
-    until = since + 1m * minutes.size
-    if minutes[0] { runs.push((since, until)) }
-    since = until
+// Some free minutes in a row, counted from the start of the week.
+data Run { since: Int, until: Int }
+
+spec fn are_in_one_week(runs: [Run]) -> Bool {
+  every later, run in runs {
+    0 <= run.since < run.until <= minutes_per_week
+      and every earlier in 0..later { runs[earlier].until <= run.since }
+  }
+}
+
+spec fn is_in_a_run(runs: [Run], minute: Int) -> Bool {
+  any run in runs { run.since <= minute < run.until }
+}
+
+fn FreeHours.weekly_runs(self) -> List<Run> {
+  claim are_in_one_week(result)
+  claim every minute in 0..minutes_per_week { is_in_a_run(result, minute) == @is_free[minute] }
+
+  var runs = List<Run>()
+  for minute, is_free in @is_free {
+    invariant are_in_one_week(runs) and every run in runs { run.until <= minute }
+    invariant every earlier in 0..minute { is_in_a_run(runs, earlier) == @is_free[earlier] }
+
+    if not is_free { continue }
+    if edit runs.last() is some(last) and last.until == minute {
+      last.until = minute + 1
+    } else {
+      runs.push(Run { since: minute, until: minute + 1 })
+    }
   }
 
   runs
+}
+
+// Adds what falls in one part of the week that begins on this Monday.
+fn add_runs(edit spans: List<Span>, runs: [Run], monday: Moment, part: Span) {
+  proved require Moment.epoch() - millennia - 2 * week <= monday <= Moment.epoch() + millennia
+  proved require are_in_one_week(runs) and monday <= part.from <= part.to <= monday + week
+  proved require are_apart(spans) and every span in spans { span.to <= part.from }
+  claim are_apart(spans) and every span in spans { span.to <= part.to }
+  claim every moment: Moment {
+    is_in_one_of(spans, moment)
+      == (is_in_one_of(old spans, moment)
+        or part.from <= moment < part.to and is_in_a_run(runs, (moment - monday) / 1m))
+  }
+
+  for at, run in runs {
+    invariant are_apart(spans) and every span in spans { span.to <= part.to }
+    invariant every span in spans {
+      span.to <= part.from or at > 0 and span.to <= monday + 1m * runs[at - 1].until
+    }
+
+    invariant every moment: Moment {
+      is_in_one_of(spans, moment)
+        == (is_in_one_of(old spans, moment)
+          or part.from <= moment < part.to and is_in_a_run(runs[..at], (moment - monday) / 1m))
+    }
+
+    span = Span {
+      from: max(monday + 1m * run.since, part.from),
+      to: min(monday + 1m * run.until, part.to),
+    }
+
+    if span.from < span.to { add_span(edit spans, span) }
+  }
+}
+
+fn add_span(edit spans: List<Span>, span: Span) {
+  proved require span.from < span.to
+  proved require are_apart(spans) and every earlier in spans { earlier.to <= span.from }
+  claim are_apart(spans) and every each in spans { each.to <= span.to }
+  claim every moment: Moment {
+    is_in_one_of(spans, moment)
+      == (is_in_one_of(old spans, moment) or span.from <= moment < span.to)
+  }
+
+  if edit spans.last() is some(last) and last.to == span.from {
+    last.to = span.to
+  } else {
+    spans.push(span)
+  }
 }
