@@ -1,7 +1,7 @@
 // The start times that put every attended stage within the owner's free time.
 import time
 import zone { Zone }
-import ./free_hours { Span }
+import ./free_hours { Span, are_apart, is_in_one_of }
 import ./studio { Studio }
 import ./timing { Stage, Timeline }
 
@@ -16,8 +16,58 @@ const pressing_start = Stage { line: 0, earliest_start: 0s, latest_end: 1m }
 
 pub type NoStart = never_free | past_the_calendar
 
+spec fn is_whole_minute(moment: Moment) -> Bool { moment.micros() % 60_000_000 == 0 }
+
+// The start is one of the times that these ranges show.
+spec fn is_offered(ranges: [Span], start: Moment) -> Bool {
+  is_whole_minute(start) and any range in ranges { range.from <= start <= range.to }
+}
+
+spec fn is_home_between(from: Moment, to: Moment, studio: Studio, local: Zone) -> Bool {
+  every moment: Moment {
+    if from <= moment < to { studio.free_hours.include(moment, local) }
+  }
+}
+
+spec fn suits_her(start: Moment, timeline: Timeline, studio: Studio, local: Zone) -> Bool {
+  (studio.controller.has_delay_timer or is_home_between(start, start + 1m, studio, local))
+    and every stage in timeline.stages {
+      is_home_between(start + stage.earliest_start, start + stage.latest_end, studio, local)
+    }
+}
+
+spec fn stages_take_time(timeline: Timeline) -> Bool {
+  every stage in timeline.stages { stage.earliest_start < stage.latest_end }
+}
+
 // Returns the ranges of good start times in the week from a time. There's at least one.
 pub fn find(timeline: Timeline, studio: Studio, from: Moment, local: Zone) -> List<Span> {
+  // Whichever offered time she starts at, she's free for every moment of every stage.
+  claim if succeeds {
+    every start: Moment {
+      if is_offered(result, start) {
+        from <= start < from + 7 * 24h and suits_her(start, timeline, studio, local)
+      }
+    }
+  }
+
+  claim if succeeds {
+    result.size > 0 and every range in result {
+      range.from <= range.to and is_whole_minute(range.from) and is_whole_minute(range.to)
+    }
+  }
+
+  // No start in the week that suits her is missed.
+  claim if stages_take_time(timeline) and not fails NoStart.past_the_calendar {
+    every start: Moment {
+      if is_whole_minute(start)
+          and from <= start < from + 7 * 24h
+          and suits_her(start, timeline, studio, local) {
+        succeeds and is_offered(result, start)
+      }
+    }
+  }
+
   // A day's slack covers the rounding of `from`, and any offset from UTC.
   period = Span { from, to: from + 1m * search_minutes + timeline.latest_end + 24h }
   if period.to > Moment.from_ms(time.max_millis) { fail NoStart.past_the_calendar }
@@ -25,7 +75,35 @@ pub fn find(timeline: Timeline, studio: Studio, from: Moment, local: Zone) -> Li
   var stages = timeline.stages
   if not studio.controller.has_delay_timer { stages.push(pressing_start) }
 
-  starts = suitable(candidates(from), stages, studio.free_hours.during(period, local))
+  free = studio.free_hours.during(period, local)
+  starts = suitable(candidates(from), stages, free)
+  prove are_in_order(free)
+  prove every start in starts { suits_her(start, timeline, studio, local) } by {
+    prove every stage in stages {
+      is_home_between(start + stage.earliest_start, start + stage.latest_end, studio, local)
+    } by {
+      prove every moment: Moment {
+        if start + stage.earliest_start <= moment < start + stage.latest_end {
+          is_in_one_of(free, moment)
+        }
+      }
+    }
+  }
+
+  prove every start: Moment {
+    if stages_take_time(timeline)
+        and is_whole_minute(start)
+        and from <= start < from + 7 * 24h
+        and suits_her(start, timeline, studio, local) {
+      starts.has(start)
+    }
+  } by {
+    prove every stage in stages { is_free_throughout(free, start, stage) } by {
+      prove is_home_between(start + stage.earliest_start, start + stage.latest_end, studio, local)
+      one_span_covers(free, start + stage.earliest_start, start + stage.latest_end)
+    }
+  }
+
   if starts.is_empty() { fail NoStart.never_free }
   ranges(starts)
 }
@@ -42,6 +120,19 @@ spec fn are_in_order(spans: [Span]) -> Bool {
       spans[earlier].from <= spans[later].from and spans[earlier].to <= spans[later].to
     }
   }
+}
+
+// Since the spans are apart, a time that's free throughout lies in just one of them.
+proof fn one_span_covers(free: [Span], from: Moment, to: Moment) {
+  require are_apart(free) and from < to
+  require every moment: Moment {
+    if from <= moment < to { is_in_one_of(free, moment) }
+  }
+
+  claim any span in free { span.from <= from and to <= span.to }
+
+  prove is_in_one_of(free, from)
+  prove every span in free { not is_in_one_of(free, span.to) }
 }
 
 fn is_attendable(free: [Span], start: Moment, stage: Stage) -> Bool {
@@ -70,13 +161,39 @@ fn suitable(candidates: [Moment], stages: [Stage], free: [Span]) -> List<Moment>
 
 // Every whole minute of the week that begins at this time.
 fn candidates(from: Moment) -> List<Moment> {
-  List.filled_by(search_minutes, minute => from.round_up(1m) + 1m * minute)
+  proved require from <= Moment.from_ms(time.max_millis)
+  claim every start: Moment {
+    result.has(start) == (is_whole_minute(start) and from <= start < from + 7 * 24h)
+  }
+
+  minutes = List.filled_by(search_minutes, minute => from.round_up(1m) + 1m * minute)
+  prove every start: Moment {
+    if is_whole_minute(start) and from <= start < from + 7 * 24h {
+      minutes[(start - from) / 1m] == start
+    }
+  }
+
+  minutes
 }
 
 // Joins starts that are a minute apart.
 fn ranges(starts: [Moment]) -> List<Span> {
+  proved require every start in starts {
+    is_whole_minute(start) and start <= Moment.from_ms(time.max_millis) + 7 * 24h
+  }
+
+  claim every start: Moment { is_offered(result, start) == starts.has(start) }
+  claim every range in result {
+    range.from <= range.to and is_whole_minute(range.from) and is_whole_minute(range.to)
+  }
+
   var joined = List<Span>()
-  for start in starts {
+  for at, start in starts {
+    invariant every each: Moment { is_offered(joined, each) == starts[..at].has(each) }
+    invariant every range in joined {
+      range.from <= range.to and is_whole_minute(range.from) and is_whole_minute(range.to)
+    }
+
     if edit joined.last() is some(last) and last.to + 1m == start {
       last.to = start
     } else {
@@ -89,6 +206,7 @@ fn ranges(starts: [Moment]) -> List<Span> {
 
 pub fn suggestion(range: Span) -> Moment {
   claim if range.from <= range.to { range.from <= result <= range.to }
+  claim if range.from <= range.to and is_whole_minute(range.from) { is_offered([range], result) }
 
   range.from + min(((range.to - range.from) / 2).round_down(1m), margin)
 }

@@ -7,11 +7,15 @@ import ./schedule { Step }
 // An attended step, with its ramp and its hold.
 pub data Stage { line: Int, earliest_start: Duration, latest_end: Duration }
 
-pub data Timeline {
-  stages: List<Stage> = [],
-  earliest_end: Duration = 0s,
-  latest_end: Duration = 0s,
+pub type Timeline {
+  pub readonly stages: List<Stage>,
+  pub readonly earliest_end: Duration,
+  pub readonly latest_end: Duration,
 }
+  claim @latest_end >= 0s
+  claim every stage in @stages {
+    stage.earliest_start >= 0s and stage.latest_end <= @latest_end
+  }
 
 // Times are added up in attoseconds, and only the totals are rounded to a Duration's microseconds:
 // starts down, and ends up. A degree's time is rounded the opposite way, so that ramps which add up
@@ -81,7 +85,6 @@ pub fn Timeline.of(program: Program, history: History) -> Timeline {
 
   // Each covers its step's ramp and hold, however the kiln's pace falls between keyed and recorded.
   claim are_stages_of(result.stages, fired, fired.size, history)
-  claim every stage in result.stages { stage.latest_end <= result.latest_end }
 
   steps = fired_steps(program)
   var stages = List<Stage>(), earliest: i128 = 0, latest: i128 = 0
@@ -91,7 +94,9 @@ pub fn Timeline.of(program: Program, history: History) -> Timeline {
     invariant stages.map(stage => stage.line)
       == steps[..at].filter(each => each.is_attended).map(each => each.line)
     invariant are_stages_of(stages, steps, at, history)
-    invariant every stage in stages { attoseconds(stage.latest_end) < latest + microsecond }
+    invariant every stage in stages {
+      stage.earliest_start >= 0s and attoseconds(stage.latest_end) < latest + microsecond
+    }
 
     began = earliest
     earliest += programmed_time(step)
