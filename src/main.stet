@@ -63,6 +63,29 @@ fn earliest_start(from: zone.LocalTime?, local: Zone) -> Moment {
 }
 
 fn run(options: Options) {
+  // A schedule that's refused, or can't be read, gets no numbers.
+  claim before print(_) { Program.fit returned _ }
+
+  // A run that succeeds has printed the numbers of the program that was fitted.
+  claim if succeeds {
+    any Program.fit(_, _, _, tolerance) returned fitted {
+      tolerance == options.tolerance and any report.numbers_to_key_in(shown, _) returned numbers {
+        identical(shown, fitted) and print(numbers) returned _
+      }
+    }
+  }
+
+  // The start times that are shown were found for that program, in that studio.
+  claim before report.start_times(shown, _, shown_in) {
+    any starts.find(timed, place, _, found_in) returned found {
+      found == shown
+        and identical(shown_in, found_in)
+        and any Program.fit(_, _, _, _) returned fitted {
+          identical(timed, Timeline.of(fitted, place.history))
+        }
+    }
+  }
+
   local = zone.local(system.time_zone()) catch e {
     fail Failure { problem: :bad_input, message: "{e}" }
   }

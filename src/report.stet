@@ -12,11 +12,25 @@ import ./timing { Timeline }
 import ./units { hours_and_minutes }
 
 pub fn numbers_to_key_in(program: Program, studio: Studio) -> Text {
+  // The table has a heading, and then each step's own numbers, in order.
+  claim before unicode.format_table(rows, _) {
+    rows.size == program.segments.size + 1 and every index, segment in program.segments {
+      shows(rows[index + 1], index + 1, segment.keyed)
+    }
+  }
+
+  claim any unicode.format_table(_, _) returned lines { result.ends_with(lines) }
+
   unit = "°{studio.kiln.scale.letter}"
   var rows: List<List<Text>> = [
     ["Step", "Rate {unit}/h", "Target {unit}", "Hold h:mm", "Written on"],
   ]
   for index, segment in program.segments {
+    invariant rows.size == index + 1
+    invariant every done in 0..index {
+      shows(rows[done + 1], done + 1, program.segments[done].keyed)
+    }
+
     step = segment.keyed
     hold = hours_and_minutes(step.hold)
     rows.push(["{index + 1}", "{step.rate}", "{step.target}", hold, source(segment.written)])
@@ -24,6 +38,14 @@ pub fn numbers_to_key_in(program: Program, studio: Studio) -> Text {
 
   "Key in {program.segments.size.with_noun("step", "steps")}:\n"
     + unicode.format_table(rows, [:right, :right, :right, :right])
+}
+
+spec fn shows(row: [Text], number: Int, step: Step) -> Bool {
+  row.size == 5
+    and row[0].bytes == decimal(number)
+    and row[1].bytes == decimal(step.rate)
+    and row[2].bytes == decimal(step.target)
+    and row[3].bytes == decimal(step.hold / 60) + [':'] + zero_padded(step.hold % 60, 2)
 }
 
 fn source(written: [Step]) -> Text {
