@@ -76,6 +76,129 @@ test "similar steps are merged to fit, within the tolerance" with scenarios {
   })
 }
 
+table Move | degrees: Int {
+  far_up   | 1371
+  up       | 140
+  nudge    | 1
+  stay     | 0
+  down     | -73
+}
+
+type Extra = plain | commented | spaced | held(Minutes) | protected(Minutes)
+type Minutes = Int where 0 <= it <= 9999
+type BaseRate = Int where 1 <= it <= 7000
+type Faster = Int where 0 <= it <= 40   // In percent, above the schedule's base rate.
+type Surplus = Int where -1 <= it <= 4  // How many more steps there are than slots.
+data Drawn { faster: Faster, move: Move, extra: Extra }
+type FewSteps = List<Drawn> where 1 <= it.size <= 12
+
+data Written { line: Int, rate: Int, is_ramp: Bool, target: Int, hold: Int, is_protected: Bool }
+
+// Returns a schedule's file, and what its steps mean.
+fn write_out(drawn: [Drawn], base: BaseRate) -> (Text, List<Written>) {
+  var lines = List<Text>(), steps = List<Written>(), from = 68
+  for step in drawn {
+    (rate, target) = (base + base * step.faster / 100, (from + step.move.degrees).clamp(68, 9999))
+    if step.extra is :spaced { lines.push("") }
+    (rest, hold) = match step.extra {
+      :plain | :spaced => (Text(""), 0)
+      :commented => (Text(" # ,hold=5"), 0)
+      :held(minutes) => (",hold={minutes}", Int(minutes))
+      :protected(minutes) => (",protected,hold={minutes}", Int(minutes))
+    }
+
+    lines.push("rate={rate},target={target}{rest}")
+    is_protected = step.extra is :protected(_)
+    steps.push(Written {
+      line: lines.size,
+      rate,
+      is_ramp: target != from,
+      target,
+      hold,
+      is_protected,
+    })
+
+    from = target
+  }
+
+  (lines.join("\n"), steps)
+}
+
+data Row { step: Int, rate: Int, target: Int, hold: Int, first_line: Int, last_line: Int }
+
+fn number(text: Str) -> Int { text.to_int() else panic("{text} isn't a number") }
+
+// Reads a row of the table as she would at the controller.
+fn read_row(line: Str) -> Row {
+  [step, rate, target, hold, _, lines, ..] = line.words().list() else panic("the row is short")
+  (hours, some(minutes)) = hold.cut(':') else panic("the hold isn't h:mm")
+  expect minutes.size == 2 and number(minutes) < 60
+  (first, last) = lines.trim_suffix(",").cut('-')
+  Row {
+    step: number(step),
+    rate: number(rate),
+    target: number(target),
+    hold: number(hours) * 60 + number(minutes),
+    first_line: number(first),
+    last_line: number(last else first),
+  }
+}
+
+fn expect_faithful(printed: Str, steps: [Written], slots: Int, tolerance: Int) {
+  rows = printed.lines()[2..].map(line => read_row(line))
+  expect rows.size == min(slots, steps.size) and printed.starts_with("Key in {rows.size} step")
+  expect rows.map(row => row.target).max() == steps.map(step => step.target).max()
+
+  var covered = List<Written>()
+  for index, row in rows {
+    own = steps.filter(step => row.first_line <= step.line <= row.last_line)
+    expect row.step == index + 1 and row.target == own[own.size - 1].target
+    expect row.hold == own.sum(step => step.hold)
+    for step in own {
+      expect step.hold == 0 or step.target == row.target
+      expect if own.size == 1 { row.rate == step.rate } else { not step.is_protected }
+      expect not step.is_ramp or (row.rate - step.rate).abs() * 100 <= step.rate * tolerance
+    }
+
+    covered.extend(own)
+  }
+
+  expect covered == steps
+}
+
+test "the table that's printed keeps the rules, read against the file" (
+  drawn: FewSteps,
+  base: BaseRate,
+  surplus: Surplus,
+  is_fahrenheit: Bool,
+) with scenarios {
+  (schedule, steps) = write_out(drawn, base)
+  slots = max(steps.size - surplus, 1)
+  first_tolerance = each(0, 10)
+  scale = if is_fahrenheit { "F" } else { "C" }
+  studio = """
+    kiln scale={scale},max_temp=9999,max_rate=9999,room=68
+    controller steps={slots}
+    free days=mon-sun,from=0:00,to=24:00
+    """
+
+  with_files(schedule, studio, () => {
+    var run = fit("--tolerance {first_tolerance}"), tolerance = first_tolerance
+    if run.exit_code == 1 {
+      expect run.stdout == "" and steps.size > slots
+      if run.stderr.ends_with("No tolerance would make it fit.\n") { return }
+      tolerance = number(run.stderr.cut_last(' ').1?.trim_suffix(".\n") else "")
+      expect fit("--tolerance {tolerance - 1}").exit_code == 1
+      run = fit("--tolerance {tolerance}")
+    }
+
+    printed = run.stdout.cut_text("\n\n").0
+    expect run.exit_code == 0
+    expect printed.lines()[1] == "Step  Rate °{scale}/h  Target °{scale}  Hold h:mm  Written on"
+    expect_faithful(printed, steps, slots, tolerance)
+  })
+}
+
 test "rates are compared with what the kiln has managed" with scenarios {
   studio = """
     kiln scale=F,max_temp=2300,max_rate=600
