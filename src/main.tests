@@ -338,6 +338,18 @@ test "a firing that runs while the clocks change is started earlier or later" wi
   })
 }
 
+test "the week begins now, or at --from, even one that the clocks skip or repeat" with scenarios {
+  with_files("rate=100,target=600", scene: () => {
+    expect paragraph(2, "--from 2027-03-28T01:30").lines()[1]
+      == "  Sun 28 Mar 02:30 to Sun 4 Apr 02:29"
+    expect paragraph(2, "--from 2027-10-31T01:30").lines()[1]
+      == "  Sun 31 Oct 01:30 BST to Sun 7 Nov 00:29"
+
+    // The simulated clock starts just after 09:00.
+    expect paragraph(2).lines()[1] == "  Mon 1 Mar 09:01 to Mon 8 Mar 09:00"
+  })
+}
+
 test "bad input is reported with its file and line" with scenarios {
   with_files("rate=100,target=600\nrate=100,target=2200F", scene: () => {
     stray = "target=2200F has a stray unit (write C, which is the kiln's scale, or no unit)"
