@@ -76,10 +76,10 @@ pub fn parse_minutes(text: Str) -> Minutes {
     rest
   } else {
     after_hours = unit.strip_prefix("h") else fail stray
-    after_hours.strip_suffix("m") else after_hours.strip_suffix("min") else fail stray
+    (after_hours.strip_suffix("m") else after_hours.strip_suffix("min") else fail stray).trim()
   }
 
-  minutes = written_minutes.trim().parse_digits(10) else fail stray
+  minutes = written_minutes.parse_digits(10) else fail stray
   if minutes > 59 {
     fail BadValue { problem: "has over 59 minutes after its hours" }
   }

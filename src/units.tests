@@ -23,6 +23,9 @@ test "a hold that's unclear or has another unit is refused" {
   expect parse_minutes(text) fails BadValue { .. }
 }
 
+// This could be 1:05 or 1:50, just as 1:5 could.
+expect parse_minutes("1: 5") fails BadValue { .. }
+
 test "only whole numbers of up to four digits are read" {
   text = each("", "-5", "+5", "1.5", "1.5h", "10000", "99999999999999999999", "five")
   expect celsius.parse_temperature(text) fails BadValue { .. }
@@ -45,4 +48,70 @@ test "what's printed reads back the same" (
   expect scale.parse_temperature(scale.degrees(target)) == target
   expect scale.parse_rate(scale.per_hour(rate)) == rate
   expect parse_minutes(hours_and_minutes(hold)) == hold
+}
+
+// Every text of up to five of these pieces.
+fn spellings(pieces: [Text]) -> List<Text> {
+  var texts: List<Text> = [""]
+  for _ in 0..5 {
+    texts = texts.flat_map(text => pieces.map(piece => text + piece))
+  }
+
+  Set.of(texts).keys()
+}
+
+// Splits a text into numbers and units. Returns its shape, as in "#h#m", and the numbers' digits.
+fn shape_of(text: Str) -> (Text, List<Text>) {
+  var shape = "", numbers = List<Text>()
+  for run in text.bytes.chunks_by(byte => byte.is_digit()) {
+    part = run.utf8_lossy()
+    if run[0].is_digit() { numbers.push(part) }
+    shape.add(if run[0].is_digit() { "#" } else { part.trim() })
+  }
+
+  (shape, numbers)
+}
+
+fn value(number: Str) -> Int { number.to_int() else panic("those are digits") }
+
+// The models follow the table of keys in README.md.
+fn model_number(text: Str, shapes: [Text]) -> Int? {
+  (shape, [number]) = shape_of(text) else return none
+  if shapes.has(shape) and value(number) <= 9999 { value(number) } else { none }
+}
+
+fn model_hold(text: Str) -> Int? {
+  (shape, [hours, minutes]) = shape_of(text) else {
+    return model_number(text, ["#", "#m", "#min"]) else model_number(text, ["#h"]).map(n => n * 60)
+  }
+
+  is_clear = shape == "#h#m" or shape == "#h#min" or shape == "#:#" and minutes.size == 2
+  if not is_clear or value(hours) > 9999 or value(minutes) > 59 { return none }
+  value(hours) * 60 + value(minutes)
+}
+
+// Whatever is accepted means what the model says. Only a blank may be refused where it wouldn't be.
+fn expect_as_modeled(text: Str, modeled: Int?, parse: fn(Str) -> Int fails BadValue) {
+  read = parse(text) catch _ {
+    expect modeled is none or text.has(' ')
+    return
+  }
+
+  expect modeled == read
+}
+
+test "no spelling of a hold is guessed at" {
+  for text in spellings(["", "0", "5", "60", "h", "m", "in", ":", " ", "."]) {
+    expect_as_modeled(text, model_hold(text), each => parse_minutes(each))
+  }
+}
+
+test "no spelling of a temperature or a rate is guessed at" {
+  (scale, own) = each((Scale.celsius, "C"), (Scale.fahrenheit, "F"))
+  for text in spellings(["", "0", "125", "°", "C", "F", "/h", " ", "-"]) {
+    temperature = model_number(text, ["#", "#{own}", "#°{own}"])
+    expect_as_modeled(text, temperature, each => scale.parse_temperature(each))
+    rate = model_number(text, ["#", "#{own}/h", "#°{own}/h"])
+    expect_as_modeled(text, if rate == 0 { none } else { rate }, each => scale.parse_rate(each))
+  }
 }
