@@ -25,6 +25,7 @@ SPEC.md is a short brief, so these were decided without the owner.
 ## Other rules
 - A step beyond a stated limit is refused, and never slowed or lowered to fit. So is a target below
   room temperature.
+- A line may end with LF, CR LF or CR.
 - A key that's given twice is refused, and so is a value on a flag, as in `protected=no`.
 - A merged ramp takes about as long as the written ones did: of the whole rates that the tolerance
   allows, it gets the one nearest their average.

@@ -11,8 +11,10 @@ pub data Line { number: Int, text: Str }
 
 // Returns the lines that have something on them, without their comments.
 pub fn content_lines(file: Str) -> List<Line> {
+  // A lone CR ends a line too, or a comment would swallow the steps that follow it.
+  all_lines = file.trim_prefix("\u{feff}").lines().flat_map(line => line.split('\r').list())
   var lines = List<Line>()
-  for index, line in file.trim_prefix("\u{feff}").lines() {
+  for index, line in all_lines {
     text = line.cut('#').0.trim()
     if not text.is_empty() { lines.push(Line { number: index + 1, text }) }
   }

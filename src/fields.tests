@@ -21,6 +21,12 @@ test "comments and blank lines are skipped, but counted" {
     == [Line { number: 1, text: "a" }, Line { number: 4, text: "b" }]
 }
 
+test "a comment ends with its line, whatever the line ending" {
+  ending = each("\n", "\r\n", "\r")
+  expect content_lines("a # why{ending}{ending}b{ending}")
+    == [Line { number: 1, text: "a" }, Line { number: 3, text: "b" }]
+}
+
 test "values and flags are read" {
   expect parsed("fast, size= 4 ").required("size", number) == 4
   expect parsed("fast").optional("size", number) is none
