@@ -29,6 +29,18 @@ pub fn Program.fit(
     every segment in result.segments { is_within_limits(segment.keyed, kiln, controller) }
   }
 
+  // Steps are merged only if there are too many, and then no more of them than have to be.
+  claim if succeeds {
+    result.segments.size == min(schedule.steps.size, controller.steps)
+  }
+
+  // A schedule is refused for a limit exactly when it breaks one, and the step that's named does.
+  claim (fails Refusal.beyond_limit(_, _))
+    == any step in schedule.steps { not is_within_limits(step, kiln, controller) }
+  claim if fails Refusal.beyond_limit(step, _) {
+    schedule.steps.has(step) and not is_within_limits(step, kiln, controller)
+  }
+
   // Every written step is there once, in order, and is changed no more than a merge may.
   claim if succeeds {
     result.segments.flat_map(segment => segment.written) == schedule.steps
