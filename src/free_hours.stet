@@ -96,6 +96,8 @@ pub fn FreeHours.during(self, period: Span, local: Zone) -> List<Span> {
   while at < period.to {
     invariant period.from <= at and (at == period.from or at <= period.to)
     invariant are_apart(spans) and every span in spans { span.to <= at }
+
+    // The spans so far are the free times before `at`.
     invariant every moment: Moment {
       is_in_one_of(spans, moment) == (period.from <= moment < at and @include(moment, local))
     }
@@ -111,12 +113,6 @@ pub fn FreeHours.during(self, period: Span, local: Zone) -> List<Span> {
     }
 
     add_runs(edit spans, weekly, monday, Span { from: at, to: end })
-    prove every moment: Moment {
-      if at <= moment < end {
-        is_in_a_run(weekly, (moment - monday) / 1m) == @include(moment, local)
-      }
-    }
-
     at = end
   }
 
@@ -143,9 +139,6 @@ fn FreeHours.weekly_runs(self) -> List<Run> {
 
   var runs = List<Run>()
   for minute, is_free in @is_free {
-    invariant are_in_one_week(runs) and every run in runs { run.until <= minute }
-    invariant every earlier in 0..minute { is_in_a_run(runs, earlier) == @is_free[earlier] }
-
     if not is_free { continue }
     if edit runs.last() is some(last) and last.until == minute {
       last.until = minute + 1
@@ -170,15 +163,8 @@ fn add_runs(edit spans: List<Span>, runs: [Run], monday: Moment, part: Span) {
   }
 
   for at, run in runs {
-    invariant are_apart(spans) and every span in spans { span.to <= part.to }
     invariant every span in spans {
       span.to <= part.from or at > 0 and span.to <= monday + 1m * runs[at - 1].until
-    }
-
-    invariant every moment: Moment {
-      is_in_one_of(spans, moment)
-        == (is_in_one_of(old spans, moment)
-          or part.from <= moment < part.to and is_in_a_run(runs[..at], (moment - monday) / 1m))
     }
 
     span = Span {

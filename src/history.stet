@@ -43,15 +43,7 @@ pub fn History.of(records: [Record]) -> History {
   }
 
   var history = History { heating: Map(), cooling: Map() }
-  for at, record in records {
-    invariant every degree: Int {
-      is_best_of(history.best(degree, true), records[..at], degree, true)
-    }
-
-    invariant every degree: Int {
-      is_best_of(history.best(degree, false), records[..at], degree, false)
-    }
-
+  for record in records {
     edit rates = if record.to > record.from { history.heating } else { history.cooling }
     add_record(edit rates, record)
   }
@@ -118,9 +110,7 @@ pub fn History.compare(self, step: Step) -> List<Stretch> {
 
   var stretches = List<Stretch>(), from = step.from
   while from != step.target {
-    invariant min(step.from, step.target) <= from <= max(step.from, step.target)
     invariant lead_to(stretches, step, from)
-    invariant every stretch in stretches { @agrees_with(stretch, step) }
 
     to = if step.target > from { from + 1 } else { from - 1 }
     pace = @pace(from, to, step.rate)

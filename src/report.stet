@@ -27,9 +27,6 @@ pub fn numbers_to_key_in(program: Program, studio: Studio) -> Text {
   ]
   for index, segment in program.segments {
     invariant rows.size == index + 1
-    invariant every done in 0..index {
-      shows(rows[done + 1], done + 1, program.segments[done].keyed)
-    }
 
     step = segment.keyed
     hold = hours_and_minutes(step.hold)

@@ -77,18 +77,7 @@ pub fn find(timeline: Timeline, studio: Studio, from: Moment, local: Zone) -> Li
 
   free = studio.free_hours.during(period, local)
   starts = suitable(candidates(from), stages, free)
-  prove are_in_order(free)
-  prove every start in starts { suits_her(start, timeline, studio, local) } by {
-    prove every stage in stages {
-      is_home_between(start + stage.earliest_start, start + stage.latest_end, studio, local)
-    } by {
-      prove every moment: Moment {
-        if start + stage.earliest_start <= moment < start + stage.latest_end {
-          is_in_one_of(free, moment)
-        }
-      }
-    }
-  }
+  prove every start in starts { suits_her(start, timeline, studio, local) }
 
   prove every start: Moment {
     if stages_take_time(timeline)
@@ -99,7 +88,6 @@ pub fn find(timeline: Timeline, studio: Studio, from: Moment, local: Zone) -> Li
     }
   } by {
     prove every stage in stages { is_free_throughout(free, start, stage) } by {
-      prove is_home_between(start + stage.earliest_start, start + stage.latest_end, studio, local)
       one_span_covers(free, start + stage.earliest_start, start + stage.latest_end)
     }
   }
@@ -130,9 +118,6 @@ proof fn one_span_covers(free: [Span], from: Moment, to: Moment) {
   }
 
   claim any span in free { span.from <= from and to <= span.to }
-
-  prove is_in_one_of(free, from)
-  prove every span in free { not is_in_one_of(free, span.to) }
 }
 
 fn is_attendable(free: [Span], start: Moment, stage: Stage) -> Bool {
@@ -188,12 +173,7 @@ fn ranges(starts: [Moment]) -> List<Span> {
   }
 
   var joined = List<Span>()
-  for at, start in starts {
-    invariant every each: Moment { is_offered(joined, each) == starts[..at].has(each) }
-    invariant every range in joined {
-      range.from <= range.to and is_whole_minute(range.from) and is_whole_minute(range.to)
-    }
-
+  for start in starts {
     if edit joined.last() is some(last) and last.to + 1m == start {
       last.to = start
     } else {

@@ -94,9 +94,6 @@ pub fn Timeline.of(program: Program, history: History) -> Timeline {
     invariant stages.map(stage => stage.line)
       == steps[..at].filter(each => each.is_attended).map(each => each.line)
     invariant are_stages_of(stages, steps, at, history)
-    invariant every stage in stages {
-      stage.earliest_start >= 0s and attoseconds(stage.latest_end) < latest + microsecond
-    }
 
     began = earliest
     earliest += programmed_time(step)
@@ -138,7 +135,6 @@ fn slowest_time(step: Step, history: History) -> i128 {
   for at, stretch in stretches {
     spec reached = stretches[..at].last()?.to else step.from
 
-    invariant time >= 0
     invariant time
       == step.hold * minute
         + ramp_as_recorded(step, history, min(step.from, reached), max(step.from, reached))
