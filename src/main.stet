@@ -65,6 +65,7 @@ fn earliest_start(from: zone.LocalTime?, local: Zone) -> Moment {
 fn run(options: Options) {
   // A schedule that's refused, or can't be read, gets no numbers.
   claim before print(_) { Program.fit returned _ }
+  claim never uses Stdout except [print]
 
   // A run that succeeds has printed the numbers of the program that was fitted.
   claim if succeeds {
@@ -75,7 +76,7 @@ fn run(options: Options) {
     }
   }
 
-  // The start times that are shown were found for that program, in that studio.
+  // The start times that are shown were found for that program's own timeline.
   claim before report.start_times(shown, _, shown_in) {
     any starts.find(timed, place, _, found_in) returned found {
       found == shown
