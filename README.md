@@ -68,19 +68,42 @@ none is protected, they go the same way, no hold would be lost, and one rate is 
 of theirs. `--tolerance 15` makes that 15%. Holds at one temperature are added together.
 
 ## What's proved
-For any schedule, once it's read, if a program is made from it:
+For any schedule and studio, once they're read, if a program is made:
 - It reaches exactly the written peak temperature, and no target is above that.
 - Each protected step is in it unchanged, and starts from the same temperature.
 - It has no more steps than the controller, and no rate, target or hold beyond the stated limits.
 - Every written step is in it once, in order. Each hold keeps its length and its temperature, and
   each ramp keeps its direction and a rate that's within the tolerance.
+- Steps are merged only if there are too many, and only until they fit.
+- The table has a row for each of its steps, with that step's number, rate, target and hold. The
+  proof stops at the cells, before they're lined up in columns and written out.
 
-Given the times of the attended stages and of your free hours, a start is kept only if every stage
-lies wholly within free time.
+A schedule is refused for a limit exactly when a step breaks one, and a refusal prints no numbers.
+
+For the start times of that program:
+- Each degree of a ramp is compared with the best of the records that cover it.
+- Every attended step becomes a stage. It begins when the keyed rates would get there, and ends when
+  the kiln would finish it if it were as slow as those records. Each degree's time is counted to
+  the attosecond, and a stage is rounded outward to the microsecond.
+- If you start at any whole minute in an offered range, the clock shows one of your free hours at
+  every moment of every stage, even across a clock change. Without a delay timer, so it does for the
+  firing's first minute.
+- Every whole minute of the week that would suit is offered, unless the firing could run past the
+  year 9999. This leaves out a schedule with an attended step that has neither a ramp nor a hold.
+
+These proofs stop at the ranges, before they're written as dates. They trust the time zone's rules.
+
+## What's checked on every run
+Each merge that the search picks is checked against the rules for merging before it's used.
 
 ## What's only tested
-- Reading the files, including the C code, and printing the results.
-- That a schedule is refused only if no merging would fit it, which is compared with trying every
-  way. Each merge that the search picks is checked again on every run.
-- Comparing rates with the records, working out when stages and free hours fall, also when the
-  clocks change, and joining the start times into ranges. These are compared with plain models.
+- Reading the files and passing on what they say, including the C code and the `free` lines. Keys are
+  compared with a plain split, and short spellings of numbers and units with the table above.
+- That a schedule is refused as too long only if no merging would fit it, that the tolerance which
+  is advised is the least, that the most alike steps are the ones merged, and which of the allowed
+  rates they get. These are compared with trying every way, on up to eight steps.
+- The text that's printed. The table is read back and checked against generated schedule files, and
+  the times are read back around both clock changes. The warnings, the reasons for a refusal and the
+  firing's length are tested by examples.
+- That the rules for stages describe a firing. The start times are compared with a model that fires
+  the program a degree at a time, in exact fractions. No test has seen a real kiln.
