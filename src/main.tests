@@ -360,6 +360,13 @@ test "bad input is reported with its file and line" with scenarios {
   })
 }
 
+test "a step that follows a comment after an unusual line break isn't dropped" with scenarios {
+  with_files("rate=100,target=600 # dry\u{2028}rate=60,target=1222,protected", scene: () => {
+    problem = "there's an unusual line break, U+2028 (use an ordinary one, or delete it)"
+    expect fit() == CommandResult { exit_code: 2, stderr: "kilnfit: glaze:1: {problem}\n" }
+  })
+}
+
 test "a reader that goes away ends the tool with 141" with scenarios {
   with_files("rate=100,target=600", scene: () => {
     process = start_command("glaze --studio studio")
