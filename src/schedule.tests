@@ -1,3 +1,4 @@
+import extra/ucd/breaks
 import ./samples { small_kiln }
 
 test "each step starts where the last one ended" {
@@ -19,6 +20,22 @@ test "each step starts where the last one ended" {
 test "rate=max is the kiln's limit in that direction" {
   schedule = Schedule.parse("rate=max,target=800\nrate=max,target=500", small_kiln)
   expect schedule.steps.map(step => Int(step.rate)) == [300, 150]
+}
+
+test "a comment hides a step exactly when Unicode puts them on one line" {
+  var misread = List<Text>()
+  for code in 0..=0xffff {
+    character = Char.of(u32(code)) else continue
+    is_break = breaks.line_segments("a{character}b").any(part => {
+      part.break_kind == :mandatory and not part.text.ends_with("b")
+    })
+
+    file = "rate=100,target=600 # dry{character}rate=60,target=1222"
+    is_hidden = (Schedule.parse(file, small_kiln).steps.size == 1) catch _ { false }
+    if is_hidden == is_break { misread.push(code.hex(4)) }
+  }
+
+  expect misread == []
 }
 
 test "a mistake is reported with its line" {
