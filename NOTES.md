@@ -25,7 +25,8 @@ SPEC.md is a short brief, so these were decided without the owner.
 ## Other rules
 - A step beyond a stated limit is refused, and never slowed or lowered to fit. So is a target below
   room temperature.
-- A line may end with LF, CR LF or CR.
+- A line may end with LF, CR LF or CR. Unicode's other line breaks are refused, even in a comment,
+  except for a form feed at either end of a line.
 - A key that's given twice is refused, and so is a value on a flag, as in `protected=no`.
 - A merged ramp takes about as long as the written ones did: of the whole rates that the tolerance
   allows, it gets the one nearest their average.

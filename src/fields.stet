@@ -15,11 +15,24 @@ pub fn content_lines(file: Str) -> List<Line> {
   all_lines = file.trim_prefix("\u{feff}").lines().flat_map(line => line.split('\r').list())
   var lines = List<Line>()
   for index, line in all_lines {
+    number = index + 1
+    for character in line.trim().chars {
+      if not is_unusual_break(character) { continue }
+      code = Int(character).hex(4).upper_ascii()
+      message = "there's an unusual line break, U+{code} (use an ordinary one, or delete it)"
+      fail Mistake { line: number, message }
+    }
+
     text = line.cut('#').0.trim()
-    if not text.is_empty() { lines.push(Line { number: index + 1, text }) }
+    if not text.is_empty() { lines.push(Line { number, text }) }
   }
 
   lines
+}
+
+// Only some editors start a new line at these, so there's no telling where a comment would end.
+fn is_unusual_break(character: Char) -> Bool {
+  character is '\u{b}' | '\u{c}' | '\u{85}' | '\u{2028}' | '\u{2029}'
 }
 
 pub type Fields { pub readonly line: Int, values: Map<Text, Text?> }
