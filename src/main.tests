@@ -338,6 +338,20 @@ test "a firing that runs while the clocks change is started earlier or later" wi
   })
 }
 
+test "a clock change doesn't leave her with no start, if the next weekend would do" with scenarios {
+  (target, hours, from, expected) = each(
+    // Next Saturday's 09:00 is 168 and a half hours away.
+    (120, "from=9:00,to=10:10", "2027-10-30T09:30", "  Sat 6 Nov 09:00 to 09:10"),
+    // This Saturday's night is an hour too short.
+    (770, "from=22:00,to=6:00", "2027-03-25T09:30", "  Sat 3 Apr 22:00 to 22:30"),
+  )
+
+  studio = "kiln scale=C,max_temp=1260,max_rate=300\ncontroller steps=8\nfree days=sat,{hours}"
+  with_files("rate=100,target={target},attended", studio, () => {
+    expect paragraph(2, "--from {from}").lines()[1..] == [expected]
+  })
+}
+
 test "the week begins now, or at --from, even one that the clocks skip or repeat" with scenarios {
   with_files("rate=100,target=600", scene: () => {
     expect paragraph(2, "--from 2027-03-28T01:30").lines()[1]
