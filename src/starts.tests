@@ -156,6 +156,14 @@ table Week | monday: Str  | offset: Int | offset_after: Int {
   autumn   | "2027-10-25" | 60          | 0
 }
 
+fn Week.start(self) -> Moment {
+  time.parse("{@monday}T00:00:00Z") else panic("that's a time")
+}
+
+fn london() -> Zone {
+  zone.parse_posix("GMT0BST,M3.5.0/1,M10.5.0") else panic("that's a zone")
+}
+
 const day = 24 * 60
 
 // For each minute from the start of the week, how many minutes she's then home for.
@@ -188,11 +196,10 @@ test "the starts are those at which a model of the firing finds her home" (
 ) {
   studio = studio_of(records, windows, has_delay_timer)
   program = program_of(steps, slots, studio)
-  london = zone.parse_posix("GMT0BST,M3.5.0/1,M10.5.0") else panic("that's a zone")
-  monday = time.parse("{week.monday}T00:00:00Z") else panic("that's a time")
+  monday = week.start()
   first = day + first_hour * 60
   timeline = Timeline.of(program, studio.history)
-  found = find(timeline, studio, monday + 1m * first - 1s, london) catch :never_free { [] }
+  found = find(timeline, studio, monday + 1m * first - 1s, london()) catch :never_free { [] }
 
   var attendance = model_attendance(program, records), expected = List<Span>()
   expect attendance == timeline.stages.map(stage => {
@@ -217,4 +224,19 @@ test "the starts are those at which a model of the firing finds her home" (
   }
 
   expect found == expected
+}
+
+test "a firing that suits her ordinary week gets a start, even if the clocks change" (
+  window: Window,
+  week: Week,
+  asked_at: (Day, Hour),
+  unattended_days: Day,
+) {
+  // The attended hold exactly fills the one time in the week that she's home.
+  studio = studio_of([], [Window { ..window, more_days: 0 }], has_delay_timer: true)
+  wait = "rate=60,target=80,hold={24 * unattended_days}h"
+  schedule = written("{wait} rate=60,target=80,hold={window.hours}h,attended")
+  program = Program.fit(schedule, studio.kiln, studio.controller, 10)
+  from = week.start() + 24h * asked_at.0 + 1h * asked_at.1
+  expect find(Timeline.of(program, studio.history), studio, from, london()) succeeds
 }
