@@ -32,7 +32,9 @@ Suggested start: Fri 8 Jan 22:41
   The program ends by Sat 9 Jan 14:47.
 ```
 
-Starts are looked for in the week from `--from`, or from now, in your machine's time zone.
+Starts are looked for in the three weeks from `--from`, or from now, in your machine's time zone.
+A week of them is listed, beginning with the first that suits.
+
 It exits with 1 if the schedule is refused, 2 for a mistake in the input, 3 if no start time will
 do (the numbers are still printed), and 4 if the output couldn't be written.
 
@@ -88,8 +90,9 @@ For the start times of that program:
 - If you start at any whole minute in an offered range, the clock shows one of your free hours at
   every moment of every stage, even across a clock change. Without a delay timer, so it does for the
   firing's first minute.
-- Every whole minute of the week that would suit is offered, unless the firing could run past the
-  year 9999. This leaves out a schedule with an attended step that has neither a ramp nor a hold.
+- Of the whole minutes in the three weeks that would suit, the first is offered, and so is each one in
+  the 168 hours from it, unless the firing could run past the year 9999. This leaves out a schedule
+  with an attended step that has neither a ramp nor a hold.
 
 These proofs stop at the ranges, before they're written as dates. They trust the time zone's rules.
 

@@ -273,7 +273,7 @@ const overnight = "rate=100,target=920\nrate=100,target=1020,hold=30,attended"
 
 test "if no start will do, the numbers are printed with the reason" with scenarios {
   reason = """
-    kilnfit: no start time suits your free hours. You would have to be there:
+    kilnfit: no start time within 3 weeks suits your free hours. You would have to be there:
       to press start, since the controller has no delay_timer
       from 9:00 to 11:30 after the start, for line 2
 

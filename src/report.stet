@@ -124,7 +124,8 @@ fn show_span(span: Span, local: Zone) -> Text {
 pub fn why_no_start(no_start: NoStart, timeline: Timeline, studio: Studio) -> Text {
   if no_start is :past_the_calendar { return "the firing could run past the year 9999" }
 
-  var text = "no start time suits your free hours. You would have to be there:"
+  var text = "no start time within {starts.search_weeks} weeks suits your free hours. "
+  text.add("You would have to be there:")
   if not studio.controller.has_delay_timer {
     text.add("\n  to press start, since the controller has no delay_timer")
   }

@@ -5,8 +5,11 @@ import ./free_hours { Span, are_apart, is_in_one_of }
 import ./studio { Studio }
 import ./timing { Stage, Timeline }
 
-// Starts are looked for over one week, since the free hours then repeat.
-const search_minutes = 7 * 24 * 60
+// The free hours repeat each week, but a clock change can spoil a start, or put it off by an hour.
+// In this many weeks every start comes round at least twice.
+pub const search_weeks = 3
+const week = 7 * 24h
+const search_time = week * search_weeks
 
 // How far into a range the suggested start is, so that being a little early or late does no harm.
 const margin = 30m
@@ -40,13 +43,13 @@ spec fn stages_take_time(timeline: Timeline) -> Bool {
   every stage in timeline.stages { stage.earliest_start < stage.latest_end }
 }
 
-// Returns the ranges of good start times in the week from a time. There's at least one.
+// Returns a week's ranges of good start times, beginning with the first good one from a time.
 pub fn find(timeline: Timeline, studio: Studio, from: Moment, local: Zone) -> List<Span> {
   // Whichever offered time she starts at, she's free for every moment of every stage.
   claim if succeeds {
     every start: Moment {
       if is_offered(result, start) {
-        from <= start < from + 7 * 24h and suits_her(start, timeline, studio, local)
+        from <= start < from + search_time and suits_her(start, timeline, studio, local)
       }
     }
   }
@@ -57,19 +60,20 @@ pub fn find(timeline: Timeline, studio: Studio, from: Moment, local: Zone) -> Li
     }
   }
 
-  // No start in the week that suits her is missed.
+  // No start that suits her is missed, unless it's a week or more after one that's offered.
   claim if stages_take_time(timeline) and not fails NoStart.past_the_calendar {
     every start: Moment {
       if is_whole_minute(start)
-          and from <= start < from + 7 * 24h
+          and from <= start < from + search_time
           and suits_her(start, timeline, studio, local) {
-        succeeds and is_offered(result, start)
+        succeeds
+          and (is_offered(result, start) or any range in result { range.from + week <= start })
       }
     }
   }
 
   // A day's slack covers the rounding of `from`, and any offset from UTC.
-  period = Span { from, to: from + 1m * search_minutes + timeline.latest_end + 24h }
+  period = Span { from, to: from + search_time + timeline.latest_end + 24h }
   if period.to > Moment.from_ms(time.max_millis) { fail NoStart.past_the_calendar }
 
   var stages = timeline.stages
@@ -82,7 +86,7 @@ pub fn find(timeline: Timeline, studio: Studio, from: Moment, local: Zone) -> Li
   prove every start: Moment {
     if stages_take_time(timeline)
         and is_whole_minute(start)
-        and from <= start < from + 7 * 24h
+        and from <= start < from + search_time
         and suits_her(start, timeline, studio, local) {
       starts.has(start)
     }
@@ -92,8 +96,8 @@ pub fn find(timeline: Timeline, studio: Studio, from: Moment, local: Zone) -> Li
     }
   }
 
-  if starts.is_empty() { fail NoStart.never_free }
-  ranges(starts)
+  first = starts.first() else fail NoStart.never_free
+  ranges(starts.filter(start => start < first + week))
 }
 
 spec fn is_free_throughout(free: [Span], start: Moment, stage: Stage) -> Bool {
@@ -144,16 +148,16 @@ fn suitable(candidates: [Moment], stages: [Stage], free: [Span]) -> List<Moment>
   candidates.filter(start => stages.all(stage => is_attendable(free, start, stage)))
 }
 
-// Every whole minute of the week that begins at this time.
+// Every whole minute of the search that begins at this time.
 fn candidates(from: Moment) -> List<Moment> {
   proved require from <= Moment.from_ms(time.max_millis)
   claim every start: Moment {
-    result.has(start) == (is_whole_minute(start) and from <= start < from + 7 * 24h)
+    result.has(start) == (is_whole_minute(start) and from <= start < from + search_time)
   }
 
-  minutes = List.filled_by(search_minutes, minute => from.round_up(1m) + 1m * minute)
+  minutes = List.filled_by(search_time / 1m, minute => from.round_up(1m) + 1m * minute)
   prove every start: Moment {
-    if is_whole_minute(start) and from <= start < from + 7 * 24h {
+    if is_whole_minute(start) and from <= start < from + search_time {
       minutes[(start - from) / 1m] == start
     }
   }
@@ -164,7 +168,7 @@ fn candidates(from: Moment) -> List<Moment> {
 // Joins starts that are a minute apart.
 fn ranges(starts: [Moment]) -> List<Span> {
   proved require every start in starts {
-    is_whole_minute(start) and start <= Moment.from_ms(time.max_millis) + 7 * 24h
+    is_whole_minute(start) and start <= Moment.from_ms(time.max_millis) + search_time
   }
 
   claim every start: Moment { is_offered(result, start) == starts.has(start) }

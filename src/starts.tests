@@ -29,7 +29,7 @@ test "stages may fall in different spans, and all have to fit" {
   expect offered([stage(0s, 30m), stage(10h + 15m, 11h)], free) == [span(0, 40), span(1005, 1010)]
 }
 
-expect offered([], []) == [span(0, 10_079)]
+expect offered([], []) == [span(0, 30_239)]
 expect offered([stage(0s, 0s)], []).is_empty()
 expect candidates(at(5) + 1s)[0] == at(6)
 expect suggestion(span(10, 21)) == at(15) and suggestion(span(10, 600)) == at(40)
@@ -207,8 +207,8 @@ test "the starts are those at which a model of the firing finds her home" (
   })
 
   if not has_delay_timer { attendance.push((0, 1)) }
-  home_for = model_time_at_home(week, windows, first + 9 * day)
-  for start in first..first + 7 * day {
+  home_for = model_time_at_home(week, windows, first + 23 * day)
+  for start in first..first + 21 * day {
     // A stage that takes no time may also be at the moment that she leaves.
     is_home = attendance.all(((from, to)) => {
       home_for[start + from] >= max(to - from, 1) or from == to and home_for[start + from - 1] > 0
@@ -216,6 +216,7 @@ test "the starts are those at which a model of the firing finds her home" (
 
     if not is_home { continue }
     moment = monday + 1m * start
+    if expected.first() is some(earliest) and moment - earliest.from >= 168h { break }
     if edit expected.last() is some(last) and moment - last.to == 1m {
       last.to = moment
     } else {
