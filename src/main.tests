@@ -329,6 +329,13 @@ test "a stage that exactly fills her free time is offered, whatever the rates" w
   })
 }
 
+test "an attended moment isn't put just after her free time" with scenarios {
+  schedule = "rate=100,target=120\nrate=100,target=120,attended\nrate=100,target=500"
+  with_files(schedule, weekend_studio + "controller steps=8,delay_timer", () => {
+    expect paragraph(2, "--from 2027-01-07T12:00").lines()[1] == "  Fri 8 Jan 17:00 to 21:59"
+  })
+}
+
 test "a firing that runs while the clocks change is started earlier or later" with scenarios {
   with_files(overnight, weekend_studio + "controller steps=8,delay_timer", () => {
     expect paragraph(2, "--from 2027-03-27T12:00").lines()[1] == "  Sat 27 Mar 22:00 to 23:30"
