@@ -26,8 +26,9 @@ spec fn is_offered(ranges: [Span], start: Moment) -> Bool {
   is_whole_minute(start) and any range in ranges { range.from <= start <= range.to }
 }
 
+// She has to be there when a stage begins, even if it takes no time.
 spec fn is_home_between(from: Moment, to: Moment, studio: Studio, local: Zone) -> Bool {
-  every moment: Moment {
+  studio.free_hours.include(from, local) and every moment: Moment {
     if from <= moment < to { studio.free_hours.include(moment, local) }
   }
 }
@@ -37,10 +38,6 @@ spec fn suits_her(start: Moment, timeline: Timeline, studio: Studio, local: Zone
     and every stage in timeline.stages {
       is_home_between(start + stage.earliest_start, start + stage.latest_end, studio, local)
     }
-}
-
-spec fn stages_take_time(timeline: Timeline) -> Bool {
-  every stage in timeline.stages { stage.earliest_start < stage.latest_end }
 }
 
 // Returns a week's ranges of good start times, beginning with the first good one from a time.
@@ -61,7 +58,7 @@ pub fn find(timeline: Timeline, studio: Studio, from: Moment, local: Zone) -> Li
   }
 
   // No start that suits her is missed, unless it's a week or more after one that's offered.
-  claim if stages_take_time(timeline) and not fails NoStart.past_the_calendar {
+  claim if not fails NoStart.past_the_calendar {
     every start: Moment {
       if is_whole_minute(start)
           and from <= start < from + search_time
@@ -84,8 +81,7 @@ pub fn find(timeline: Timeline, studio: Studio, from: Moment, local: Zone) -> Li
   prove every start in starts { suits_her(start, timeline, studio, local) }
 
   prove every start: Moment {
-    if stages_take_time(timeline)
-        and is_whole_minute(start)
+    if is_whole_minute(start)
         and from <= start < from + search_time
         and suits_her(start, timeline, studio, local) {
       starts.has(start)

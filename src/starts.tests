@@ -209,11 +209,7 @@ test "the starts are those at which a model of the firing finds her home" (
   if not has_delay_timer { attendance.push((0, 1)) }
   home_for = model_time_at_home(week, windows, first + 23 * day)
   for start in first..first + 21 * day {
-    // A stage that takes no time may also be at the moment that she leaves.
-    is_home = attendance.all(((from, to)) => {
-      home_for[start + from] >= max(to - from, 1) or from == to and home_for[start + from - 1] > 0
-    })
-
+    is_home = attendance.all(((from, to)) => home_for[start + from] >= max(to - from, 1))
     if not is_home { continue }
     moment = monday + 1m * start
     if expected.first() is some(earliest) and moment - earliest.from >= 168h { break }
