@@ -35,6 +35,8 @@ SPEC.md is a short brief, so these were decided without the owner.
 - A step whose target is where the kiln already is counts as a hold. It can join the step before it,
   but no ramp can join it afterward.
 - An attended step may be merged. Only its own part of the merged ramp is then attended.
+- An attended step with no ramp and no hold is a moment at which she has to be free. The minute at
+  which her free hours end is too late for it.
 - Every firing is timed from room temperature, and ends with its last step, not when the kiln is cool.
 - The suggested start is 30 minutes into the earliest range, or in its middle if that's sooner.
 - A `--from` that the clocks show twice means the first, and one that they skip is moved forward.

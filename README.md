@@ -91,8 +91,7 @@ For the start times of that program:
   every moment of every stage, even across a clock change. Without a delay timer, so it does for the
   firing's first minute.
 - Of the whole minutes in the three weeks that would suit, the first is offered, and so is each one in
-  the 168 hours from it, unless the firing could run past the year 9999. This leaves out a schedule
-  with an attended step that has neither a ramp nor a hold.
+  the 168 hours from it, unless the firing could run past the year 9999.
 
 These proofs stop at the ranges, before they're written as dates. They trust the time zone's rules.
 

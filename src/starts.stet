@@ -98,34 +98,27 @@ pub fn find(timeline: Timeline, studio: Studio, from: Moment, local: Zone) -> Li
 
 spec fn is_free_throughout(free: [Span], start: Moment, stage: Stage) -> Bool {
   any span in free {
-    span.from <= start + stage.earliest_start and start + stage.latest_end <= span.to
-  }
-}
-
-spec fn are_in_order(spans: [Span]) -> Bool {
-  every later in 0..spans.size {
-    every earlier in 0..later {
-      spans[earlier].from <= spans[later].from and spans[earlier].to <= spans[later].to
-    }
+    span.from <= start + stage.earliest_start < span.to and start + stage.latest_end <= span.to
   }
 }
 
 // Since the spans are apart, a time that's free throughout lies in just one of them.
 proof fn one_span_covers(free: [Span], from: Moment, to: Moment) {
-  require are_apart(free) and from < to
+  require are_apart(free) and is_in_one_of(free, from)
   require every moment: Moment {
     if from <= moment < to { is_in_one_of(free, moment) }
   }
 
-  claim any span in free { span.from <= from and to <= span.to }
+  claim any span in free { span.from <= from < span.to and to <= span.to }
 }
 
 fn is_attendable(free: [Span], start: Moment, stage: Stage) -> Bool {
   claim if result { is_free_throughout(free, start, stage) }
-  claim if are_in_order(free) and is_free_throughout(free, start, stage) { result }
+  claim if are_apart(free) and is_free_throughout(free, start, stage) { result }
 
-  at = free.partition_point(span => span.to < start + stage.latest_end)
-  free.get(at) is some(span) and span.from <= start + stage.earliest_start
+  (begins, ends) = (start + stage.earliest_start, start + stage.latest_end)
+  at = free.partition_point(span => span.to <= begins)
+  free.get(at) is some(span) and span.from <= begins and ends <= span.to
 }
 
 // Returns the candidates that suit every stage.
@@ -136,7 +129,7 @@ fn suitable(candidates: [Moment], stages: [Stage], free: [Span]) -> List<Moment>
 
   // No good start is missed.
   claim every start in candidates {
-    if are_in_order(free) and every stage in stages { is_free_throughout(free, start, stage) } {
+    if are_apart(free) and every stage in stages { is_free_throughout(free, start, stage) } {
       result.has(start)
     }
   }

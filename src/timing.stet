@@ -13,8 +13,9 @@ pub type Timeline {
   pub readonly latest_end: Duration,
 }
   claim @latest_end >= 0s
+  claim @earliest_end <= @latest_end + 1h  // Only rounding could put it later at all.
   claim every stage in @stages {
-    stage.earliest_start >= 0s and stage.latest_end <= @latest_end
+    0s <= stage.earliest_start <= @earliest_end and stage.latest_end <= @latest_end
   }
 
 // Times are added up in attoseconds, and only the totals are rounded to a Duration's microseconds:
@@ -93,6 +94,7 @@ pub fn Timeline.of(program: Program, history: History) -> Timeline {
     invariant latest == steps[..at].sum(each => time_as_recorded(each, history)) and latest >= 0
     invariant stages.map(stage => stage.line)
       == steps[..at].filter(each => each.is_attended).map(each => each.line)
+    invariant earliest <= latest + 9999 * at
     invariant are_stages_of(stages, steps, at, history)
 
     began = earliest
@@ -130,6 +132,9 @@ fn programmed_time(step: Step) -> i128 {
 fn slowest_time(step: Step, history: History) -> i128 {
   claim result == time_as_recorded(step, history) and result >= 0
 
+  // The kiln is never ahead of its program, but for the rounding of each degree.
+  claim time_as_keyed(step) <= result + step.degrees()
+
   stretches = history.compare(step)
   var time = step.hold * minute
   for at, stretch in stretches {
@@ -138,6 +143,8 @@ fn slowest_time(step: Step, history: History) -> i128 {
     invariant time
       == step.hold * minute
         + ramp_as_recorded(step, history, min(step.from, reached), max(step.from, reached))
+
+    invariant time >= step.hold * minute + (reached - step.from).abs() * (hour / step.rate)
 
     rate = match stretch.pace {
       :lagging(best) => best
