@@ -76,6 +76,21 @@ test "similar steps are merged to fit, within the tolerance" with scenarios {
   })
 }
 
+test "a step with no ramp and no hold doesn't stop a merge" with scenarios {
+  schedule = """
+    rate=100,target=300
+    rate=100,target=300,hold=0
+    rate=100,target=600
+    rate=200,target=1000
+    rate=60,target=1200,protected
+    """
+
+  with_files(schedule, scene: () => {
+    expect paragraph(0).lines()[2]
+      == "   1        100        600       0:00  lines 1-3, merged from rates 100, 100"
+  })
+}
+
 table Move | degrees: Int {
   far_up   | 1371
   up       | 140
