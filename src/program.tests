@@ -46,7 +46,7 @@ fn model_allows(steps: [Step], rate: Int, tolerance: Int) -> Bool {
 
   ramps = steps.filter(step => step.target != step.from)
   last_target = steps[steps.size - 1].target
-  holds = steps.filter(step => step.hold > 0 or step.target == step.from)
+  holds = steps.filter(step => step.hold > 0)
   not steps.any(step => step.is_protected)
     and (ramps.all(step => step.target > step.from) or ramps.all(step => step.target < step.from))
     and ramps.all(step => (rate - step.rate).abs() * 100 <= step.rate * tolerance)
