@@ -32,8 +32,8 @@ SPEC.md is a short brief, so these were decided without the owner.
   allows, it gets the one nearest their average.
 - "Most alike" means the least time, over all merges, between firing each merged ramp at its slowest
   written rate and at its fastest. The records and the free hours play no part in that choice.
-- A step whose target is where the kiln already is counts as a hold. It can join the step before it,
-  but no ramp can join it afterward.
+- A step whose target is where the kiln already is has only its hold, if any. Its rate plays no part
+  in a merge, but has to be within `max_rate`, since it may be keyed in.
 - An attended step may be merged. Only its own part of the merged ramp is then attended.
 - An attended step with no ramp and no hold is a moment at which she has to be free. The minute at
   which her free hours end is too late for it.

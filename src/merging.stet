@@ -17,7 +17,6 @@ pub type Run {
   slowest: Rate,
   fastest: Rate,
   is_protected: Bool,
-  is_holding: Bool,  // The ramp is over, so only further holds can join.
 }
 
 spec fn Run.summarizes(self, steps: [Step]) -> Bool {
@@ -26,11 +25,9 @@ spec fn Run.summarizes(self, steps: [Step]) -> Bool {
     and @target == steps[steps.size - 1].target
     and @hold == steps.sum(step => Int(step.hold))
     and (steps.size > 1 or self == Run.of(steps[0]))
-    and (@is_holding or @from != @target and @hold == 0)
     and every step in steps {
       (steps.size == 1 or not step.is_protected)
-        and (step.hold == 0 or @is_holding and step.target == @target)
-        and (step.target != step.from or @is_holding)
+        and (step.hold == 0 or @hold > 0 and step.target == @target)
         and lies_along(step, @from, @target)
         and (step.target == step.from or @slowest <= step.rate <= @fastest)
     }
@@ -44,7 +41,6 @@ pub fn Run.of(step: Step) -> Run {
     slowest: step.rate,
     fastest: step.rate,
     is_protected: step.is_protected,
-    is_holding: step.hold > 0 or step.target == step.from,
   }
 }
 
@@ -56,10 +52,11 @@ pub fn Run.joined(self, step: Step, limits: MergeLimits) -> Run fails Obstacle {
   if step.target == step.from {
     // A step that stays at one temperature never uses its rate.
     if hold > limits.max_hold { fail Obstacle.long_hold }
-    return Run { ..self, hold, is_holding: true }
+    return Run { ..self, hold }
   }
 
-  if @is_holding { fail Obstacle.hold }
+  if @hold > 0 { fail Obstacle.hold }
+  if @from == @target { return Run.of(step) }  // The steps so far do nothing.
   if (step.target > step.from) != (@target > @from) { fail Obstacle.turn }
 
   run = Run {
@@ -105,11 +102,9 @@ pub spec fn stands_for(keyed: Step, steps: [Step], tolerance: Int) -> Bool {
     }
 }
 
-// The step is a part of the way from one temperature to the other, or stays at the second.
+// The step is a part of the way from one temperature to the other, or a point on it.
 pub spec fn lies_along(step: Step, from: Int, target: Int) -> Bool {
-  from <= step.from < step.target <= target
-    or from >= step.from > step.target >= target
-    or step.from == step.target == target
+  from <= step.from <= step.target <= target or from >= step.from >= step.target >= target
 }
 
 // One of the steps goes the same way, at this rate or faster.

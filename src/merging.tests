@@ -33,6 +33,12 @@ test "holds at one temperature add up, whatever their rates" {
   expect merged("rate=100,target=20,hold=5 rate=5,target=20,hold=5") == (100, 20, 10)
 }
 
+test "a step that does nothing lends no rate to a merge, and hides no turn" {
+  expect merged("rate=5,target=20 rate=100,target=600") == (100, 600, 0)
+  expect merged("rate=100,target=600 rate=100,target=600 rate=100,target=20") fails :turn
+  expect merged("rate=5,target=20,hold=1 rate=5,target=20 rate=5,target=600") fails :hold
+}
+
 expect merged("rate=100,target=500,protected") == (100, 500, 0)
 expect merged("rate=100,target=500,protected rate=100,target=900") fails :protected
 expect merged("rate=100,target=500 rate=100,target=500,protected") fails :protected
