@@ -76,14 +76,32 @@ fn run(options: Options) {
     }
   }
 
-  // The start times that are shown were found for that program's own timeline.
-  claim before report.start_times(shown, _, shown_in) {
-    any starts.find(timed, place, _, found_in) returned found {
-      found == shown
-        and identical(shown_in, found_in)
-        and any Program.fit(_, _, _, _) returned fitted {
-          identical(timed, Timeline.of(fitted, place.history))
-        }
+  // It's the schedule that was read that's fitted, to the kiln and the controller that were read.
+  claim before Program.fit(written, kiln, controller, _) {
+    (any load<Schedule>(_, _) returned loaded { identical(written, loaded) })
+      and any load<Studio>(_, _) returned place {
+        kiln == place.kiln and controller == place.controller
+      }
+  }
+
+  // Starts are found for that program's own timeline, with the records and hours that were read.
+  claim before starts.find(timed, place, _, _) {
+    (any load<Studio>(_, _) returned loaded { identical(place, loaded) })
+      and any Program.fit(_, _, _, _) returned fitted {
+        identical(timed, Timeline.of(fitted, place.history))
+      }
+  }
+
+  // Those are the starts that are shown, by the same timeline and in the same zone.
+  claim before report.start_times(shown, laid_out, shown_in) {
+    any starts.find(timed, _, _, found_in) returned found {
+      found == shown and identical(laid_out, timed) and identical(shown_in, found_in)
+    }
+  }
+
+  claim if succeeds {
+    any report.start_times(_, _, _) returned times {
+      any print(text) returned _ { text.ends_with(times) }
     }
   }
 
