@@ -86,12 +86,13 @@ For the start times of that program:
 - Each degree of a ramp is compared with the best of the records that cover it.
 - Every attended step becomes a stage. It begins when the keyed rates would get there, and ends when
   the kiln would finish it if it were as slow as those records. Each degree's time is counted to
-  the attosecond, and a stage is rounded outward to the microsecond.
+  the attosecond, and a stage is rounded outward to the microsecond. The firing's shortest and
+  longest lengths are worked out in the same way.
 - If you start at any whole minute in an offered range, the clock shows one of your free hours at
   every moment of every stage, even across a clock change. Without a delay timer, so it does for the
   firing's first minute.
-- Of the whole minutes in the three weeks that would suit, the first is offered, and so is each one in
-  the 168 hours from it, unless the firing could run past the year 9999.
+- Of the whole minutes in the three weeks that would suit, the first is offered, and so is each one
+  in the 168 hours from it, unless a firing begun in those weeks could reach the last day of 9999.
 
 These proofs stop at the ranges, before they're written as dates. They trust the time zone's rules.
 
@@ -106,6 +107,6 @@ Each merge that the search picks is checked against the rules for merging before
   rates they get. These are compared with trying every way, on up to eight steps.
 - The text that's printed. The table is read back and checked against generated schedule files, and
   the times are read back around both clock changes. The warnings, the reasons for a refusal and the
-  firing's length are tested by examples.
+  firing's length, which is shown to the nearest minute, are tested by examples.
 - That the rules for stages describe a firing. The start times are compared with a model that fires
   the program a degree at a time, in exact fractions. No test has seen a real kiln.

@@ -46,7 +46,7 @@ pub fn find(timeline: Timeline, studio: Studio, from: Moment, local: Zone) -> Li
   claim if succeeds {
     every start: Moment {
       if is_offered(result, start) {
-        from <= start < from + search_time and suits_her(start, timeline, studio, local)
+        from <= start < from + 21 * 24h and suits_her(start, timeline, studio, local)
       }
     }
   }
@@ -61,12 +61,17 @@ pub fn find(timeline: Timeline, studio: Studio, from: Moment, local: Zone) -> Li
   claim if not fails NoStart.past_the_calendar {
     every start: Moment {
       if is_whole_minute(start)
-          and from <= start < from + search_time
+          and from <= start < from + 21 * 24h
           and suits_her(start, timeline, studio, local) {
         succeeds
-          and (is_offered(result, start) or any range in result { range.from + week <= start })
+          and (is_offered(result, start) or any range in result { range.from + 168h <= start })
       }
     }
+  }
+
+  // The calendar is blamed only if the last start could end in its last day, or later.
+  claim if fails NoStart.past_the_calendar {
+    from + 22 * 24h + timeline.latest_end > Moment.from_ms(time.max_millis)
   }
 
   // A day's slack covers the rounding of `from`, and any offset from UTC.

@@ -87,6 +87,12 @@ pub fn Timeline.of(program: Program, history: History) -> Timeline {
   // Each covers its step's ramp and hold, however the kiln's pace falls between keyed and recorded.
   claim are_stages_of(result.stages, fired, fired.size, history)
 
+  // The firing ends no sooner than as keyed, and no later than as recorded.
+  spec soonest = fired.sum(step => time_as_keyed(step))
+  spec slowest = fired.sum(step => time_as_recorded(step, history))
+  claim 0 <= soonest - attoseconds(result.earliest_end) < attoseconds(1us)
+  claim 0 <= attoseconds(result.latest_end) - slowest < attoseconds(1us)
+
   steps = fired_steps(program)
   var stages = List<Stage>(), earliest: i128 = 0, latest: i128 = 0
   for at, step in steps {
