@@ -8,9 +8,18 @@ SPEC.md is a short brief, so these were decided without the owner.
   someone put it there on purpose. Should a short one be allowed to go?
 - **What if a rate is above what the kiln has managed, but within its stated limit?** It's kept,
   with a warning, and the start times allow for the kiln falling behind. Should it be refused?
+- **Which record counts, where two overlap?** The faster. With records of 100 and 50°C/h, a climb of
+  400°C at 100°C/h is given four hours and no warning, though it once took eight. Should the start
+  times allow for the slower? That's safer if the elements are ageing, but a record of a firing
+  that was slow on purpose would then cost her starts.
+- **What if there's no record for part of a ramp?** She's warned, but the times assume that the kiln
+  keeps up, even at `rate=max` just above a slow record. So a stage may run past her free hours.
+  Should the nearest record be used, or no start be offered?
 - **What is a "stray unit"?** Any unit but the field's own. That includes the other temperature
   scale, which is refused and never converted, since rounding would change a protected step.
 - **Does she have to be home to start the kiln?** Yes, unless the controller has a delay timer.
+  A timer is taken to allow any delay, and nothing checks that she's home beforehand to set it.
+  Should the studio file give its longest delay?
 
 ## Rules that must always hold
 1. The kiln is taken to exactly the peak temperature that I wrote, and never above it.
@@ -19,7 +28,7 @@ SPEC.md is a short brief, so these were decided without the owner.
 4. Merging loses no step and no hold, and changes no rate by more than the tolerance. If that can't
    be done, I'm told why and get no numbers.
 5. Whichever of the offered times I start at, I'm free for all of every attended stage, even if the
-   kiln is as slow as its records say.
+   kiln only matches its best records.
 6. A mistyped key or a stray unit is refused, and never guessed at.
 
 ## Other rules

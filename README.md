@@ -36,7 +36,8 @@ Starts are looked for in the three weeks from `--from`, or from now, in your mac
 A week of them is listed, beginning with the first that suits.
 
 It exits with 1 if the schedule is refused, 2 for a mistake in the input, 3 if no start time will
-do (the numbers are still printed), and 4 if the output couldn't be written.
+do (the numbers are still printed), and 4 if the output couldn't be written. A closed pipe ends it
+quietly with 141.
 
 ## The schedule
 Each line is a step, such as `rate=60,target=1222,hold=10m,protected,attended`. `#` starts a comment.
@@ -69,6 +70,9 @@ Steps are merged only if there are too many, and those most alike go first. Neig
 none is protected, they go the same way, no hold would be lost, and one rate is within 10% of each
 of theirs. `--tolerance 15` makes that 15%. Holds at one temperature are added together.
 
+The search is instant for a real controller, but its time grows with the cube of the size: fitting
+2,000 alike steps into 1,000 takes about ten seconds.
+
 ## What's proved
 For any schedule and studio, once they're read, if a program is made:
 - It reaches exactly the written peak temperature, and no target is above that.
@@ -100,8 +104,10 @@ These proofs stop at the ranges, before they're written as dates. They trust the
 Each merge that the search picks is checked against the rules for merging before it's used.
 
 ## What's only tested
-- Reading the files and passing on what they say, including the C code and the `free` lines. Keys are
-  compared with a plain split, and short spellings of numbers and units with the table above.
+- Reading the files and `--from`, including the C code and the `free` lines. Keys are compared with
+  a plain split, short spellings of numbers and units with the table above, and the ends of comments
+  with Unicode's line breaks.
+- That three weeks are enough to find a start despite a clock change, for firings of up to a week.
 - That a schedule is refused as too long only if no merging would fit it, that the tolerance which
   is advised is the least, that the most alike steps are the ones merged, and which of the allowed
   rates they get. These are compared with trying every way, on up to eight steps.
