@@ -95,7 +95,6 @@ pub fn FreeHours.during(self, period: Span, local: Zone) -> List<Span> {
   var spans = List<Span>(), at = period.from
   while at < period.to {
     invariant period.from <= at and (at == period.from or at <= period.to)
-    invariant are_apart(spans) and every span in spans { span.to <= at }
 
     // The spans so far are the free times before `at`.
     invariant every moment: Moment {

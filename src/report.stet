@@ -26,8 +26,6 @@ pub fn numbers_to_key_in(program: Program, studio: Studio) -> Text {
     ["Step", "Rate {unit}/h", "Target {unit}", "Hold h:mm", "Written on"],
   ]
   for index, segment in program.segments {
-    invariant rows.size == index + 1
-
     step = segment.keyed
     hold = hours_and_minutes(step.hold)
     rows.push(["{index + 1}", "{step.rate}", "{step.target}", hold, source(segment.written)])

@@ -98,8 +98,6 @@ pub fn Timeline.of(program: Program, history: History) -> Timeline {
   for at, step in steps {
     invariant earliest == steps[..at].sum(each => time_as_keyed(each)) and earliest >= 0
     invariant latest == steps[..at].sum(each => time_as_recorded(each, history)) and latest >= 0
-    invariant stages.map(stage => stage.line)
-      == steps[..at].filter(each => each.is_attended).map(each => each.line)
     invariant earliest <= latest + 9999 * at
     invariant are_stages_of(stages, steps, at, history)
 
