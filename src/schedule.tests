@@ -1,4 +1,4 @@
-import extra/ucd/breaks
+import unicode
 import ./samples { small_kiln }
 
 test "each step starts where the last one ended" {
@@ -26,9 +26,10 @@ test "a comment hides a step exactly when Unicode puts them on one line" {
   var misread = List<Text>()
   for code in 0..=0xffff {
     character = Char.of(u32(code)) else continue
-    is_break = breaks.line_segments("a{character}b").any(part => {
-      part.break_kind == :mandatory and not part.text.ends_with("b")
-    })
+
+    // Unicode's white space is the tab, the spaces and the line breaks.
+    is_break =
+      character.is_space() and character != '\t' and unicode.category(character) != :space_separator
 
     file = "rate=100,target=600 # dry{character}rate=60,target=1222"
     is_hidden = (Schedule.parse(file, small_kiln).steps.size == 1) catch _ { false }
