@@ -3,11 +3,6 @@
 ## Open questions
 SPEC.md is a short brief, so these were decided without the owner.
 
-- **What is "within tolerance"?** A merged step's rate is within 10% of each written rate that it
-  replaces, or within what `--tolerance` says. A hold is never merged away, however short, since
-  someone put it there on purpose. Should a short one be allowed to go?
-- **What if a rate is above what the kiln has managed, but within its stated limit?** It's kept,
-  with a warning, and the start times allow for the kiln falling behind. Should it be refused?
 - **Which record counts, where two overlap?** The faster. With records of 100 and 50°C/h, a climb of
   400°C at 100°C/h is given four hours and no warning, though it once took eight. Should the start
   times allow for the slower? That's safer if the elements are ageing, but a record of a firing
@@ -15,11 +10,6 @@ SPEC.md is a short brief, so these were decided without the owner.
 - **What if there's no record for part of a ramp?** She's warned, but the times assume that the kiln
   keeps up, even at `rate=max` just above a slow record. So a stage may run past her free hours.
   Should the nearest record be used, or no start be offered?
-- **What is a "stray unit"?** Any unit but the field's own. That includes the other temperature
-  scale, which is refused and never converted, since rounding would change a protected step.
-- **Does she have to be home to start the kiln?** Yes, unless the controller has a delay timer.
-  A timer is taken to allow any delay, and nothing checks that she's home beforehand to set it.
-  Should the studio file give its longest delay?
 
 ## Rules that must always hold
 1. The kiln is taken to exactly the peak temperature that I wrote, and never above it.
@@ -32,6 +22,12 @@ SPEC.md is a short brief, so these were decided without the owner.
 6. A mistyped key or a stray unit is refused, and never guessed at.
 
 ## Other rules
+- The tolerance applies to each written rate that a merged step replaces. A hold is never merged
+  away, however short.
+- A rate that's above the kiln's records, but within its stated limit, gets a warning and is kept.
+- A stray unit is any but the field's own. The other temperature scale is refused, never converted.
+- She has to be home to press start, unless the controller has a delay timer. A timer allows any
+  delay, and setting it is up to her.
 - A step beyond a stated limit is refused, and never slowed or lowered to fit. So is a target below
   room temperature.
 - A line may end with LF, CR LF or CR. Unicode's other line breaks are refused, even in a comment,

@@ -62,6 +62,9 @@ See [examples/studio.txt](examples/studio.txt). The keys in brackets are optiona
 | `managed`, for each record | `from`, `to` and `rate`: what the kiln has done before, heating or cooling |
 | `free`, for each free time | `days` (`sat` or `mon-fri`), and `from` and `to` (`18:00`), which may pass midnight |
 
+Without a delay timer, only starts at which you're home are offered. A timer is taken to allow any
+delay, and setting it is up to you: nothing checks that you're home beforehand.
+
 A rate above the kiln's best record gets a warning, and the start times allow for anything between
 the two. Where there's no record you're warned too, but the times assume that the kiln keeps up.
 
