@@ -237,6 +237,49 @@ test "rates are compared with what the kiln has managed" with scenarios {
   })
 }
 
+fn expect_report(schedule: Str, studio: Str, stdout: Str) {
+  with_files(schedule, studio, () => {
+    expect fit("--from 2027-01-08T12:00") == CommandResult { exit_code: 0, stdout }
+  })
+}
+
+test "a slow record counts, even if a faster one overlaps it" with scenarios {
+  schedule = """
+    rate=150,target=1070
+    rate=150,target=1220,hold=10,attended
+    """
+
+  studio = """
+    kiln scale=C,max_temp=1300,max_rate=300
+    controller steps=6
+    managed from=20,to=1220,rate=150
+    managed from=1120,to=1220,rate=50
+    free days=sat-sun,from=7:00,to=18:00
+    """
+
+  stdout = """
+    Key in 2 steps:
+    Step  Rate °C/h  Target °C  Hold h:mm  Written on
+       1        150       1070       0:00  line 1
+       2        150       1220       0:10  line 2
+
+    Compared with past firings:
+      Step 2 asks for 150°C/h. From 1120 to 1220°C the kiln has been as slow as 50°C/h.
+    The program runs for 8:10, or up to 9:30 if the kiln falls behind.
+
+    Start times that suit your free hours:
+      Sat 9 Jan 07:00 to 08:30
+      Sun 10 Jan 07:00 to 08:30
+
+    Suggested start: Sat 9 Jan 07:30
+      Be there for line 2: Sat 9 Jan 14:30 to 17:00
+      The program ends by Sat 9 Jan 17:00.
+
+    """
+
+  expect_report(schedule, studio, stdout)
+}
+
 test "a step beyond a stated limit is refused" with scenarios {
   (step, reason) = each(
     ("rate=100,target=1261", "goes to 1261°C, and the kiln's limit is 1260°C"),
