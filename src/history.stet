@@ -17,8 +17,8 @@ pub fn Record.parse(line: Line, scale: Scale) -> Record {
 // For each degree, the best rate between it and the next one up.
 pub type History { heating: Map<Int, Rate>, cooling: Map<Int, Rate> }
 
-// The best rate between this degree and the next one up, in one direction.
-pub spec fn History.best(self, degree: Int, is_heating: Bool) -> Rate? {
+// The slowest rate between this degree and the next one up, in one direction.
+pub spec fn History.slowest(self, degree: Int, is_heating: Bool) -> Rate? {
   if is_heating { @heating.get(degree) } else { @cooling.get(degree) }
 }
 
@@ -26,20 +26,23 @@ spec fn Record.covers(self, degree: Int, is_heating: Bool) -> Bool {
   if is_heating { @from <= degree < @to } else { @to <= degree < @from }
 }
 
-spec fn is_best_of(best: Rate?, records: [Record], degree: Int, is_heating: Bool) -> Bool {
-  if best is some(rate) {
+spec fn is_slowest_of(slowest: Rate?, records: [Record], degree: Int, is_heating: Bool) -> Bool {
+  if slowest is some(rate) {
     (any record in records { record.covers(degree, is_heating) and record.rate == rate })
-      and every record in records { not record.covers(degree, is_heating) or record.rate <= rate }
+      and every record in records { not record.covers(degree, is_heating) or record.rate >= rate }
   } else {
     every record in records { not record.covers(degree, is_heating) }
   }
 }
 
 pub fn History.of(records: [Record]) -> History {
-  // Each degree has the best rate of the records that cover it, and none if there are none.
-  claim every degree: Int { is_best_of(result.best(degree, true), records, degree, true) }
+  // Each degree has the slowest rate of the records that cover it, and none if there are none.
   claim every degree: Int {
-    is_best_of(result.best(degree, false), records, degree, false)
+    is_slowest_of(result.slowest(degree, true), records, degree, true)
+  }
+
+  claim every degree: Int {
+    is_slowest_of(result.slowest(degree, false), records, degree, false)
   }
 
   var history = History { heating: Map(), cooling: Map() }
@@ -94,11 +97,11 @@ pub spec fn lead_to(stretches: [Stretch], step: Step, end: Int) -> Bool {
 // The stretch's pace is what the records say of each of its degrees.
 pub spec fn History.agrees_with(self, stretch: Stretch, step: Step) -> Bool {
   every degree in min(stretch.from, stretch.to)..max(stretch.from, stretch.to) {
-    best = @best(degree, step.target > step.from)
+    slowest = @slowest(degree, step.target > step.from)
     match stretch.pace {
-      :untried => best is none
-      :managed => best is some(rate) and rate >= step.rate
-      :lagging(rate) => best == rate and rate < step.rate
+      :untried => slowest is none
+      :managed => slowest is some(rate) and rate >= step.rate
+      :lagging(rate) => slowest == rate and rate < step.rate
     }
   }
 }

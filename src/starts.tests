@@ -132,9 +132,9 @@ fn model_attendance(program: Program, records: [DrawnRecord]) -> List<(Int, Int)
           from <= degree < next <= to or from >= degree > next >= to
         })
 
-        best = covering.map(record => record.rate.rate).max() else rate
+        slowest = covering.map(record => record.rate.rate).min() else rate
         early += 60 * minute / rate
-        late += 60 * minute / min(best, rate)
+        late += 60 * minute / min(slowest, rate)
         degree = next
       }
 
