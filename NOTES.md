@@ -3,10 +3,6 @@
 ## Open questions
 SPEC.md is a short brief, so these were decided without the owner.
 
-- **Which record counts, where two overlap?** The faster. With records of 100 and 50°C/h, a climb of
-  400°C at 100°C/h is given four hours and no warning, though it once took eight. Should the start
-  times allow for the slower? That's safer if the elements are ageing, but a record of a firing
-  that was slow on purpose would then cost her starts.
 - **What if there's no record for part of a ramp?** She's warned, but the times assume that the kiln
   keeps up, even at `rate=max` just above a slow record. So a stage may run past her free hours.
   Should the nearest record be used, or no start be offered?
@@ -18,7 +14,7 @@ SPEC.md is a short brief, so these were decided without the owner.
 4. Merging loses no step and no hold, and changes no rate by more than the tolerance. If that can't
    be done, I'm told why and get no numbers.
 5. Whichever of the offered times I start at, I'm free for all of every attended stage, even if the
-   kiln only matches its best records.
+   kiln is as slow as its records say.
 6. A mistyped key or a stray unit is refused, and never guessed at.
 
 ## Other rules

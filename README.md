@@ -17,7 +17,7 @@ Step  Rate °C/h  Target °C  Hold h:mm  Written on
    6         60        760       0:00  line 10
 
 Compared with past firings:
-  Step 4 asks for 60°C/h. From 1100 to 1222°C the kiln has managed only 50°C/h.
+  Step 4 asks for 60°C/h. From 1100 to 1222°C the kiln has been as slow as 50°C/h.
   Step 6 asks for 60°C/h. From 900 to 760°C the kiln has no record, and may be slower.
 The program runs for 15:41, or up to 16:05 if the kiln falls behind.
 
@@ -65,8 +65,12 @@ See [examples/studio.txt](examples/studio.txt). The keys in brackets are optiona
 Without a delay timer, only starts at which you're home are offered. A timer is taken to allow any
 delay, and setting it is up to you: nothing checks that you're home beforehand.
 
-A rate above the kiln's best record gets a warning, and the start times allow for anything between
-the two. Where there's no record you're warned too, but the times assume that the kiln keeps up.
+## When the kiln is slow
+Where records overlap, the slowest counts. A rate above it gets a warning, and the start times allow
+for anything between the two. So record only what the kiln did when it was working flat out: a
+firing that was slow on purpose would cost you starts.
+
+Where there's no record you're warned too, but the times assume that the kiln keeps up.
 
 ## Merging
 Steps are merged only if there are too many, and those most alike go first. Neighbors can merge if
@@ -90,7 +94,7 @@ For any schedule and studio, once they're read, if a program is made:
 A schedule is refused for a limit exactly when a step breaks one, and a refusal prints no numbers.
 
 For the start times of that program:
-- Each degree of a ramp is compared with the best of the records that cover it.
+- Each degree of a ramp is compared with the slowest of the records that cover it.
 - Every attended step becomes a stage. It begins when the keyed rates would get there, and ends when
   the kiln would finish it if it were as slow as those records. Each degree's time is counted to
   the attosecond, and a stage is rounded outward to the microsecond. The firing's shortest and

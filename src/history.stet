@@ -14,7 +14,7 @@ pub fn Record.parse(line: Line, scale: Scale) -> Record {
   Record { from, to, rate: settings.required("rate", text => scale.parse_rate(text)) }
 }
 
-// For each degree, the best rate between it and the next one up.
+// For each degree, the slowest rate between it and the next one up.
 pub type History { heating: Map<Int, Rate>, cooling: Map<Int, Rate> }
 
 // The slowest rate between this degree and the next one up, in one direction.
@@ -54,32 +54,32 @@ pub fn History.of(records: [Record]) -> History {
   history
 }
 
-// The best rate at a degree, once the part of a record that's below `end` has been counted.
-spec fn improved(best: Rate?, degree: Int, record: Record, end: Int) -> Rate? {
+// The slowest rate at a degree, once the part of a record that's below `end` has been counted.
+spec fn lowered(slowest: Rate?, degree: Int, record: Record, end: Int) -> Rate? {
   if min(record.from, record.to) <= degree < end {
-    max(best else record.rate, record.rate)
+    min(slowest else record.rate, record.rate)
   } else {
-    best
+    slowest
   }
 }
 
 fn add_record(edit rates: Map<Int, Rate>, record: Record) {
   claim every degree: Int {
     rates.get(degree)
-      == improved((old rates).get(degree), degree, record, max(record.from, record.to))
+      == lowered((old rates).get(degree), degree, record, max(record.from, record.to))
   }
 
   for degree in min(record.from, record.to)..max(record.from, record.to) {
     invariant every other: Int {
-      rates.get(other) == improved((old rates).get(other), other, record, degree)
+      rates.get(other) == lowered((old rates).get(other), other, record, degree)
     }
 
-    edit best = rates.get_or_insert(degree, record.rate)
-    best = max(best, record.rate)
+    edit slowest = rates.get_or_insert(degree, record.rate)
+    slowest = min(slowest, record.rate)
   }
 }
 
-// How a programmed rate compares with the records. `lagging` holds the best that they have.
+// How a programmed rate compares with the records. `lagging` holds the slowest that they have.
 pub type Pace = managed | lagging(Rate) | untried
 
 // A part of a ramp that has one pace throughout.
@@ -130,6 +130,6 @@ pub fn History.compare(self, step: Step) -> List<Stretch> {
 }
 
 fn History.pace(self, from: Temperature, to: Temperature, rate: Rate) -> Pace {
-  best = (if to > from { @heating.get(from) } else { @cooling.get(to) }) else return :untried
-  if best >= rate { :managed } else { :lagging(best) }
+  slowest = (if to > from { @heating.get(from) } else { @cooling.get(to) }) else return :untried
+  if slowest >= rate { :managed } else { :lagging(slowest) }
 }

@@ -2,17 +2,19 @@ fn compared(from: Temperature, target: Temperature, rate: Rate) -> List<Stretch>
   history = History.of([
     Record { from: 600, to: 1100, rate: 120 },
     Record { from: 20, to: 700, rate: 250 },
-    Record { from: 20, to: 1000, rate: 60 },
+    Record { from: 800, to: 1000, rate: 60 },
     Record { from: 1000, to: 500, rate: 80 },
   ])
 
   history.compare(Step { line: 1, from, rate, target })
 }
 
-test "the best record counts at each temperature" {
+test "the slowest record counts at each temperature" {
   expect compared(20, 1200, 150) == [
-    Stretch { from: 20, to: 700, pace: :managed },
-    Stretch { from: 700, to: 1100, pace: :lagging(120) },
+    Stretch { from: 20, to: 600, pace: :managed },
+    Stretch { from: 600, to: 800, pace: :lagging(120) },
+    Stretch { from: 800, to: 1000, pace: :lagging(60) },
+    Stretch { from: 1000, to: 1100, pace: :lagging(120) },
     Stretch { from: 1100, to: 1200, pace: :untried },
   ]
 }
@@ -25,5 +27,5 @@ test "cooling is compared only with cooling" {
   ]
 }
 
-expect compared(20, 1100, 120) == [Stretch { from: 20, to: 1100, pace: :managed }]
+expect compared(20, 1100, 60) == [Stretch { from: 20, to: 1100, pace: :managed }]
 expect compared(600, 600, 300).is_empty()

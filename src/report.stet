@@ -62,7 +62,7 @@ pub fn comparison(program: Program, studio: Studio) -> Text {
     for stretch in studio.history.compare(segment.keyed) {
       finding = match stretch.pace {
         :managed => continue
-        :lagging(best) => "has managed only {scale.per_hour(best)}"
+        :lagging(slowest) => "has been as slow as {scale.per_hour(slowest)}"
         :untried => "has no record, and may be slower"
       }
 

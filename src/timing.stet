@@ -151,7 +151,7 @@ fn slowest_time(step: Step, history: History) -> i128 {
     invariant time >= step.hold * minute + (reached - step.from).abs() * (hour / step.rate)
 
     rate = match stretch.pace {
-      :lagging(best) => best
+      :lagging(slowest) => slowest
       :managed | :untried => step.rate
     }
 
