@@ -280,6 +280,199 @@ test "a slow record counts, even if a faster one overlaps it" with scenarios {
   expect_report(schedule, studio, stdout)
 }
 
+test "the kiln isn't taken to be fast again just past a slow record" with scenarios {
+  schedule = """
+    rate=200,target=1100
+    rate=50,target=1200
+    rate=max,target=1280,hold=10,attended
+    """
+
+  studio = """
+    kiln scale=C,max_temp=1300,max_rate=300
+    controller steps=6
+    managed from=20,to=1100,rate=200
+    managed from=1100,to=1200,rate=50
+    free days=sat-sun,from=7:00,to=18:00
+    """
+
+  stdout = """
+    Key in 3 steps:
+    Step  Rate °C/h  Target °C  Hold h:mm  Written on
+       1        200       1100       0:00  line 1
+       2         50       1200       0:00  line 2
+       3        300       1280       0:10  line 3
+
+    Compared with past firings:
+      Step 3 asks for 300°C/h. From 1200 to 1280°C the kiln has no record, so the times allow for 50°C/h.
+    The program runs for 7:50, or up to 9:10 if the kiln falls behind.
+
+    Start times that suit your free hours:
+      Sat 9 Jan 07:00 to 08:50
+      Sun 10 Jan 07:00 to 08:50
+
+    Suggested start: Sat 9 Jan 07:30
+      Be there for line 3: Sat 9 Jan 14:54 to 16:40
+      The program ends by Sat 9 Jan 16:40.
+
+    """
+
+  expect_report(schedule, studio, stdout)
+}
+
+test "a guess comes from behind the ramp, even from outside the firing" with scenarios {
+  schedule = """
+    rate=200,target=820,hold=10
+    rate=max,target=520,attended
+    rate=60,target=400
+    """
+
+  studio = """
+    kiln scale=C,max_temp=1300,max_rate=300
+    controller steps=6
+    managed from=420,to=820,rate=100
+    managed from=1200,to=900,rate=150
+    free days=sat-sun,from=7:00,to=23:00
+    """
+
+  stdout = """
+    Key in 3 steps:
+    Step  Rate °C/h  Target °C  Hold h:mm  Written on
+       1        200        820       0:10  line 1
+       2        300        520       0:00  line 2
+       3         60        400       0:00  line 3
+
+    Compared with past firings:
+      Step 1 asks for 200°C/h. From 20 to 420°C the kiln has no record, and may be slower.
+      Step 1 asks for 200°C/h. From 420 to 820°C the kiln has been as slow as 100°C/h.
+      Step 2 asks for 300°C/h. From 820 to 520°C the kiln has no record, so the times allow for 150°C/h.
+      Step 3 asks for 60°C/h. From 520 to 400°C the kiln has no record, and may be slower.
+    The program runs for 7:10, or up to 10:10 if the kiln falls behind.
+
+    Start times that suit your free hours:
+      Sat 9 Jan 07:00 to 14:50
+      Sun 10 Jan 07:00 to 14:50
+
+    Suggested start: Sat 9 Jan 07:30
+      Be there for line 2: Sat 9 Jan 11:40 to 15:40
+      The program ends by Sat 9 Jan 17:40.
+
+    """
+
+  expect_report(schedule, studio, stdout)
+}
+
+test "a guess comes from the nearest record, and not the slowest one" with scenarios {
+  schedule = """
+    rate=200,target=1020,attended
+    """
+
+  studio = """
+    kiln scale=C,max_temp=1300,max_rate=300
+    controller steps=6
+    managed from=20,to=120,rate=50
+    managed from=120,to=420,rate=250
+    managed from=320,to=420,rate=100
+    managed from=620,to=820,rate=250
+    free days=sat-sun,from=7:00,to=18:00
+    """
+
+  stdout = """
+    Key in 1 step:
+    Step  Rate °C/h  Target °C  Hold h:mm  Written on
+       1        200       1020       0:00  line 1
+
+    Compared with past firings:
+      Step 1 asks for 200°C/h. From 20 to 120°C the kiln has been as slow as 50°C/h.
+      Step 1 asks for 200°C/h. From 320 to 420°C the kiln has been as slow as 100°C/h.
+      Step 1 asks for 200°C/h. From 420 to 620°C the kiln has no record, so the times allow for 100°C/h.
+      Step 1 asks for 200°C/h. From 820 to 1020°C the kiln has no record, and may be slower.
+    The program runs for 5:00, or up to 8:00 if the kiln falls behind.
+
+    Start times that suit your free hours:
+      Sat 9 Jan 07:00 to 10:00
+      Sun 10 Jan 07:00 to 10:00
+
+    Suggested start: Sat 9 Jan 07:30
+      Be there for line 1: Sat 9 Jan 07:30 to 15:30
+      The program ends by Sat 9 Jan 15:30.
+
+    """
+
+  expect_report(schedule, studio, stdout)
+}
+
+test "a guess is compared with the merged rate" with scenarios {
+  schedule = """
+    rate=280,target=668
+    rate=320,target=1268,attended
+    rate=300,target=1468,hold=15
+    """
+
+  studio = """
+    kiln scale=F,max_temp=2350,max_rate=600
+    controller steps=1
+    managed from=68,to=968,rate=400
+    managed from=768,to=968,rate=200
+    free days=sat-sun,from=7:00,to=18:00
+    """
+
+  stdout = """
+    Key in 1 step:
+    Step  Rate °F/h  Target °F  Hold h:mm  Written on
+       1        299       1468       0:15  lines 1-3, merged from rates 280, 320, 300
+
+    Compared with past firings:
+      Step 1 asks for 299°F/h. From 768 to 968°F the kiln has been as slow as 200°F/h.
+      Step 1 asks for 299°F/h. From 968 to 1468°F the kiln has no record, so the times allow for 200°F/h.
+    The program runs for 4:56, or up to 6:06 if the kiln falls behind.
+
+    Start times that suit your free hours:
+      Sat 9 Jan 07:00 to 13:09
+      Sun 10 Jan 07:00 to 13:09
+
+    Suggested start: Sat 9 Jan 07:30
+      Be there for line 2: Sat 9 Jan 09:30 to 12:21
+      The program ends by Sat 9 Jan 13:36.
+
+    """
+
+  expect_report(schedule, studio, stdout)
+}
+
+test "a guess can leave her with no start" with scenarios {
+  schedule = """
+    rate=200,target=1120
+    rate=max,target=1280,attended
+    """
+
+  studio = """
+    kiln scale=C,max_temp=1300,max_rate=300
+    controller steps=6
+    managed from=20,to=1020,rate=200
+    managed from=1020,to=1120,rate=40
+    free days=sat-sun,from=9:00,to=18:00
+    """
+
+  stdout = """
+    Key in 2 steps:
+    Step  Rate °C/h  Target °C  Hold h:mm  Written on
+       1        200       1120       0:00  line 1
+       2        300       1280       0:00  line 2
+
+    Compared with past firings:
+      Step 1 asks for 200°C/h. From 1020 to 1120°C the kiln has been as slow as 40°C/h.
+      Step 2 asks for 300°C/h. From 1120 to 1280°C the kiln has no record, so the times allow for 40°C/h.
+    The program runs for 6:02, or up to 11:30 if the kiln falls behind.
+
+    """
+
+  with_files(schedule, studio, () => {
+    run = fit("--from 2027-01-08T12:00")
+    expect run.exit_code == 3 and run.stdout == stdout
+    expect run.stderr.contains("no start time within 3 weeks suits your free hours")
+  })
+}
+
 test "a step beyond a stated limit is refused" with scenarios {
   (step, reason) = each(
     ("rate=100,target=1261", "goes to 1261°C, and the kiln's limit is 1260°C"),
