@@ -1,7 +1,7 @@
 // The rates that the kiln has managed in past firings.
 import ./fields { Fields, Line }
 import ./schedule { Step }
-import ./units { Rate, Scale, Temperature }
+import ./units { Rate, Scale, Temperature, max_number }
 
 // The kiln went from one temperature to the other at this rate.
 pub data Record { from: Temperature, to: Temperature, rate: Rate }
@@ -20,6 +20,19 @@ pub type History { heating: Map<Int, Rate>, cooling: Map<Int, Rate> }
 // The slowest rate between this degree and the next one up, in one direction.
 pub spec fn History.slowest(self, degree: Int, is_heating: Bool) -> Rate? {
   if is_heating { @heating.get(degree) } else { @cooling.get(degree) }
+}
+
+// The rate that counts at this degree, or else at the nearest recorded one behind it.
+pub spec fn History.nearest(self, degree: Int, is_heating: Bool) -> Rate? {
+  nearest_in(if is_heating { @heating } else { @cooling }, degree, is_heating)
+}
+
+spec fn nearest_in(rates: Map<Int, Rate>, degree: Int, is_heating: Bool) -> Rate? {
+  decreases if is_heating { degree + 1 } else { max_number - degree }
+
+  if degree < 0 or degree >= max_number { return none }
+  behind = if is_heating { degree - 1 } else { degree + 1 }
+  rates.get(degree) else nearest_in(rates, behind, is_heating)
 }
 
 spec fn Record.covers(self, degree: Int, is_heating: Bool) -> Bool {

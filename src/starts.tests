@@ -112,6 +112,23 @@ fn program_of(steps: [DrawnStep], slots: FewSlots, studio: Studio) -> Program {
   panic("five steps fit in five slots")
 }
 
+// Looks back from a degree, against the way that the kiln is going, until some records cover it.
+fn model_recorded_rate(records: [DrawnRecord], start: Int, direction: Int) -> Int? {
+  // Records begin and end at levels, so it's enough to try the degree that leaves each level.
+  for tried in 0..=9 {
+    level = if direction > 0 { 9 - tried } else { tried }
+    if (start - temperature(level)) * direction < 0 { continue }
+    next = level + direction
+    covering = records.filter(record => {
+      record.from <= level < next <= record.to or record.from >= level > next >= record.to
+    })
+
+    if not covering.is_empty() { return covering.map(record => record.rate.rate).min() }
+  }
+
+  none
+}
+
 // Fires the program a degree at a time, as fast as it's keyed in and as slowly as recorded, in
 // exact fractions of a minute. Returns the minutes after the start between which someone has to be
 // there.
@@ -127,12 +144,7 @@ fn model_attendance(program: Program, records: [DrawnRecord]) -> List<(Int, Int)
       began = early
       while degree != step.target {
         next = degree + (step.target - degree).sign()
-        covering = records.filter(record => {
-          (from, to) = (temperature(record.from), temperature(record.to))
-          from <= degree < next <= to or from >= degree > next >= to
-        })
-
-        slowest = covering.map(record => record.rate.rate).min() else rate
+        slowest = model_recorded_rate(records, degree, next - degree) else rate
         early += 60 * minute / rate
         late += 60 * minute / min(slowest, rate)
         degree = next

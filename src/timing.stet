@@ -33,7 +33,7 @@ spec fn time_as_keyed(step: Step) -> Int {
     + step.hold * attoseconds(1m)
 }
 
-// How long a step takes if the kiln passes each degree as slowly as it ever has there.
+// How long a step takes if the kiln passes each degree as slowly as the records point to.
 spec fn time_as_recorded(step: Step, history: History) -> Int {
   ramp_as_recorded(step, history, min(step.from, step.target), max(step.from, step.target))
     + step.hold * attoseconds(1m)
@@ -44,7 +44,7 @@ spec fn ramp_as_recorded(step: Step, history: History, low: Int, high: Int) -> I
 }
 
 spec fn slowest_rate(step: Step, history: History, degree: Int) -> Int {
-  min(history.slowest(degree, step.target > step.from) else step.rate, step.rate)
+  min(history.nearest(degree, step.target > step.from) else step.rate, step.rate)
 }
 
 // The stage is from the soonest that steps[at] can begin to the latest that it can end, rounded

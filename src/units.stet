@@ -2,7 +2,7 @@
 // controller's display.
 import ./fields { BadValue }
 
-const max_number = 9999
+pub const max_number = 9999
 
 pub type Temperature = Int where 0 <= it <= max_number
 pub type Rate = Int where 1 <= it <= max_number  // In degrees per hour, up or down.
