@@ -1,11 +1,7 @@
 # Notes
 
 ## Open questions
-SPEC.md is a short brief, so these were decided without the owner.
-
-- **What if there's no record for part of a ramp?** She's warned, but the times assume that the kiln
-  keeps up, even at `rate=max` just above a slow record. So a stage may run past her free hours.
-  Should the nearest record be used, or no start be offered?
+None.
 
 ## Rules that must always hold
 1. The kiln is taken to exactly the peak temperature that I wrote, and never above it.
@@ -14,7 +10,8 @@ SPEC.md is a short brief, so these were decided without the owner.
 4. Merging loses no step and no hold, and changes no rate by more than the tolerance. If that can't
    be done, I'm told why and get no numbers.
 5. Whichever of the offered times I start at, I'm free for all of every attended stage, even if the
-   kiln is as slow as its records say.
+   kiln is as slow as its records say. Its pace at each degree may be anywhere between the keyed
+   rate and the slowest record there, or if there's none, at the nearest recorded degree behind.
 6. A mistyped key or a stray unit is refused, and never guessed at.
 
 ## Other rules

@@ -70,7 +70,10 @@ Where records overlap, the slowest counts. A rate above it gets a warning, and t
 for anything between the two. So record only what the kiln did when it was working flat out: a
 firing that was slow on purpose would cost you starts.
 
-Where there's no record you're warned too, but the times assume that the kiln keeps up.
+A degree with no record takes the rate that counts at the nearest recorded degree behind it, however
+far away: below it for heating, and above it for cooling. If that's slower than the keyed rate, the
+times allow for it. If it isn't, or there's none, they assume that the kiln keeps up. You're warned
+either way. This is only a guess, and the kiln can still be slower than this.
 
 ## Merging
 Steps are merged only if there are too many, and those most alike go first. Neighbors can merge if
@@ -94,7 +97,8 @@ For any schedule and studio, once they're read, if a program is made:
 A schedule is refused for a limit exactly when a step breaks one, and a refusal prints no numbers.
 
 For the start times of that program:
-- Each degree of a ramp is compared with the slowest of the records that cover it.
+- Each degree of a ramp is compared with the slowest of the records that cover it in that direction.
+  If none does, it's compared with the rate that counts at the nearest recorded degree behind it.
 - Every attended step becomes a stage. It begins when the keyed rates would get there, and ends when
   the kiln would finish it if it were as slow as those records. Each degree's time is counted to
   the attosecond, and a stage is rounded outward to the microsecond. The firing's shortest and

@@ -14,8 +14,20 @@ pub fn Record.parse(line: Line, scale: Scale) -> Record {
   Record { from, to, rate: settings.required("rate", text => scale.parse_rate(text)) }
 }
 
-// For each degree, the slowest rate between it and the next one up.
-pub type History { heating: Map<Int, Rate>, cooling: Map<Int, Rate> }
+// For each degree, the slowest rate between it and the next one up. The same rates are kept again
+// with their gaps filled, so that a step needn't search for the nearest record.
+pub type History {
+  heating: Map<Int, Rate>,
+  cooling: Map<Int, Rate>,
+  nearest_heating: Map<Int, Rate>,
+  nearest_cooling: Map<Int, Rate>,
+}
+  claim every degree: Int {
+    @nearest_heating.get(degree) == nearest_in(@heating, degree, true)
+  }
+  claim every degree: Int {
+    @nearest_cooling.get(degree) == nearest_in(@cooling, degree, false)
+  }
 
 // The slowest rate between this degree and the next one up, in one direction.
 pub spec fn History.slowest(self, degree: Int, is_heating: Bool) -> Rate? {
@@ -58,13 +70,15 @@ pub fn History.of(records: [Record]) -> History {
     is_slowest_of(result.slowest(degree, false), records, degree, false)
   }
 
-  var history = History { heating: Map(), cooling: Map() }
+  var heating = Map<Int, Rate>(), cooling = Map<Int, Rate>()
   for record in records {
-    edit rates = if record.to > record.from { history.heating } else { history.cooling }
+    edit rates = if record.to > record.from { heating } else { cooling }
     add_record(edit rates, record)
   }
 
-  history
+  nearest_heating = with_gaps_filled(heating, is_heating: true)
+  nearest_cooling = with_gaps_filled(cooling, is_heating: false)
+  History { heating, cooling, nearest_heating, nearest_cooling }
 }
 
 // The slowest rate at a degree, once the part of a record that's below `end` has been counted.
@@ -92,8 +106,33 @@ fn add_record(edit rates: Map<Int, Rate>, record: Record) {
   }
 }
 
-// How a programmed rate compares with the records. `lagging` holds the slowest that they have.
-pub type Pace = managed | lagging(Rate) | untried
+// Carries each recorded rate onward, the way that the kiln is going, as far as the next record.
+fn with_gaps_filled(rates: Map<Int, Rate>, is_heating: Bool) -> Map<Int, Rate> {
+  claim every degree: Int { result.get(degree) == nearest_in(rates, degree, is_heating) }
+
+  var filled = Map<Int, Rate>(), nearest: Rate? = none
+  for passed in 0..max_number {
+    invariant nearest
+      == nearest_in(rates, if is_heating { passed - 1 } else { max_number - passed }, is_heating)
+    invariant every other: Int {
+      is_passed = if is_heating { other < passed } else { other >= max_number - passed }
+      filled.get(other) == if is_passed { nearest_in(rates, other, is_heating) } else { none }
+    }
+
+    degree = if is_heating { passed } else { max_number - 1 - passed }
+    nearest = rates.get(degree) else nearest
+    if nearest is some(rate) { filled[degree] = rate }
+  }
+
+  filled
+}
+
+// How a programmed rate compares with the records.
+pub type Pace =
+  | managed        // No record is slower.
+  | lagging(Rate)  // This is the slowest record.
+  | guessed(Rate)  // There's no record, and the nearest one behind is this slow.
+  | untried        // There's no record, and the nearest one behind, if any, isn't slower.
 
 // A part of a ramp that has one pace throughout.
 pub data Stretch { from: Temperature, to: Temperature, pace: Pace }
@@ -111,8 +150,10 @@ pub spec fn lead_to(stretches: [Stretch], step: Step, end: Int) -> Bool {
 pub spec fn History.agrees_with(self, stretch: Stretch, step: Step) -> Bool {
   every degree in min(stretch.from, stretch.to)..max(stretch.from, stretch.to) {
     slowest = @slowest(degree, step.target > step.from)
+    nearest = @nearest(degree, step.target > step.from)
     match stretch.pace {
-      :untried => slowest is none
+      :untried => slowest is none and (nearest else step.rate) >= step.rate
+      :guessed(rate) => slowest is none and nearest == rate and rate < step.rate
       :managed => slowest is some(rate) and rate >= step.rate
       :lagging(rate) => slowest == rate and rate < step.rate
     }
@@ -123,6 +164,9 @@ pub spec fn History.agrees_with(self, stretch: Stretch, step: Step) -> Bool {
 pub fn History.compare(self, step: Step) -> List<Stretch> {
   claim lead_to(result, step, step.target)
   claim every stretch in result { @agrees_with(stretch, step) }
+
+  // Neighboring degrees with the same pace share a stretch.
+  claim every at in 1..result.size { result[at].pace != result[at - 1].pace }
 
   var stretches = List<Stretch>(), from = step.from
   while from != step.target {
@@ -143,6 +187,11 @@ pub fn History.compare(self, step: Step) -> List<Stretch> {
 }
 
 fn History.pace(self, from: Temperature, to: Temperature, rate: Rate) -> Pace {
-  slowest = (if to > from { @heating.get(from) } else { @cooling.get(to) }) else return :untried
-  if slowest >= rate { :managed } else { :lagging(slowest) }
+  recorded = if to > from { @heating.get(from) } else { @cooling.get(to) }
+  if recorded is some(slowest) {
+    return if slowest >= rate { :managed } else { :lagging(slowest) }
+  }
+
+  nearest = if to > from { @nearest_heating.get(from) } else { @nearest_cooling.get(to) }
+  if nearest is some(guess) and guess < rate { :guessed(guess) } else { :untried }
 }

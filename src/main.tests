@@ -226,8 +226,8 @@ test "rates are compared with what the kiln has managed" with scenarios {
   expected = """
     Compared with past firings:
       Step 1 asks for 300°F/h. From 1800 to 2100°F the kiln has been as slow as 180°F/h.
-      Step 1 asks for 300°F/h. From 2100 to 2232°F the kiln has no record, and may be slower.
-    The program runs for 7:13, or up to 7:53 if the kiln falls behind.
+      Step 1 asks for 300°F/h. From 2100 to 2232°F the kiln has no record, so the times allow for 180°F/h.
+    The program runs for 7:13, or up to 8:10 if the kiln falls behind.
     """
 
   with_files("rate=300,target=2232", studio, () => { expect paragraph(1) == expected })

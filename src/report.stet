@@ -63,6 +63,7 @@ pub fn comparison(program: Program, studio: Studio) -> Text {
       finding = match stretch.pace {
         :managed => continue
         :lagging(slowest) => "has been as slow as {scale.per_hour(slowest)}"
+        :guessed(guess) => "has no record, so the times allow for {scale.per_hour(guess)}"
         :untried => "has no record, and may be slower"
       }
 

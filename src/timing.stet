@@ -132,7 +132,6 @@ fn programmed_time(step: Step) -> i128 {
   step.degrees() * ((hour + step.rate - 1) / step.rate) + step.hold * minute
 }
 
-// Where there's no record, the programmed rate is all that there is to go by.
 fn slowest_time(step: Step, history: History) -> i128 {
   claim result == time_as_recorded(step, history) and result >= 0
 
@@ -151,11 +150,12 @@ fn slowest_time(step: Step, history: History) -> i128 {
     invariant time >= step.hold * minute + (reached - step.from).abs() * (hour / step.rate)
 
     rate = match stretch.pace {
-      :lagging(slowest) => slowest
+      :lagging(slowest) | :guessed(slowest) => slowest
       :managed | :untried => step.rate
     }
 
     prove reached == stretch.from
+    proof slower_takes_longer((stretch.to - stretch.from).abs(), rate, step.rate)
     proof at_one_rate(
       step,
       history,
@@ -176,6 +176,11 @@ proof fn at_one_rate(step: Step, history: History, low: Int, high: Int, rate: In
   claim ramp_as_recorded(step, history, low, high) == (high - low) * (attoseconds(1h) / rate)
 
   if low < high { at_one_rate(step, history, low, high - 1, rate) }
+}
+
+proof fn slower_takes_longer(degrees: Int, slower: Int, faster: Int) {
+  require degrees >= 0 and 0 < slower <= faster
+  claim degrees * (attoseconds(1h) / slower) >= degrees * (attoseconds(1h) / faster)
 }
 
 fn rounded_down(time: i128) -> Duration {

@@ -22,6 +22,7 @@ test "a slow kiln may end a stage later, but may still begin it on time" {
     Record { from: 20, to: 120, rate: 50 },     // An hour is lost before the stage,
     Record { from: 720, to: 1000, rate: 100 },  // another during it,
     Record { from: 900, to: 800, rate: 40 },    // and 72 minutes after it.
+    Record { from: 120, to: 720, rate: 200 },   // In between, the kiln keeps up.
   ]
 
   expect timeline(glaze, records: records) == Timeline {
