@@ -473,6 +473,52 @@ test "a guess can leave her with no start" with scenarios {
   })
 }
 
+test "the length that's shown leads from the start to the end" with scenarios {
+  schedule = """
+    rate=180,target=120
+    """
+
+  studio = """
+    kiln scale=C,max_temp=1300,max_rate=300
+    controller steps=6
+    managed from=20,to=1100,rate=200
+    free days=sat-sun,from=7:00,to=18:00
+    """
+
+  stdout = """
+    Key in 1 step:
+    Step  Rate °C/h  Target °C  Hold h:mm  Written on
+       1        180        120       0:00  line 1
+
+    The kiln has managed all of these rates before.
+    The program runs for 0:34.
+
+    Start times that suit your free hours:
+      Sat 9 Jan 07:00 to 17:59
+      Sun 10 Jan 07:00 to 17:59
+
+    Suggested start: Sat 9 Jan 07:30
+      The program ends by Sat 9 Jan 08:04.
+
+    """
+
+  expect_report(schedule, studio, stdout)
+}
+
+test "a firing that can't fall behind has one length, however near a whole minute" with scenarios {
+  // These take 2:47 and half a microsecond.
+  schedule = """
+    rate=97,target=106
+    rate=101,target=139
+    rate=103,target=216
+    rate=107,target=304
+    """
+
+  with_files(schedule, usual_studio.replace("steps=3", "steps=4"), () => {
+    expect paragraph(1).lines()[1] == "The program runs for 2:48."
+  })
+}
+
 test "a step beyond a stated limit is refused" with scenarios {
   (step, reason) = each(
     ("rate=100,target=1261", "goes to 1261°C, and the kiln's limit is 1260°C"),
