@@ -99,6 +99,11 @@ fn run(options: Options) {
     }
   }
 
+  // The length that was shown is that timeline's too.
+  claim before report.start_times(_, laid_out, _) {
+    any report.length(measured) returned _ { identical(measured, laid_out) }
+  }
+
   claim if succeeds {
     any report.start_times(_, _, _) returned times {
       any print(text) returned _ { text.ends_with(times) }

@@ -76,7 +76,17 @@ pub fn comparison(program: Program, studio: Studio) -> Text {
   "Compared with past firings:\n{warnings}"
 }
 
+// The fewest whole minutes that are at least this long.
+spec fn minutes_covering(time: Duration) -> Int { time.micros().ceil_div(60_000_000) }
+
 pub fn length(timeline: Timeline) -> Text {
+  spec least = hours_and_minutes(minutes_covering(timeline.earliest_end))
+  spec most = hours_and_minutes(minutes_covering(timeline.latest_end))
+  claim result.starts_with("The program runs for {least}")
+  claim result.ends_with(
+    if least == most { "for {most}.\n" } else { "up to {most} if the kiln falls behind.\n" }
+  )
+
   (shortest, longest) = (rounded(timeline.earliest_end), rounded(timeline.latest_end))
   if shortest == longest { return "The program runs for {shortest}.\n" }
   "The program runs for {shortest}, or up to {longest} if the kiln falls behind.\n"
@@ -87,6 +97,16 @@ fn rounded(time: Duration) -> Text { hours_and_minutes((time + 30s) / 1m) }
 // Lists the start times, and then lays out the firing for one of the earliest.
 pub fn start_times(ranges: [Span], timeline: Timeline, local: Zone) -> Text {
   require ranges.size > 0
+
+  // The program is said to end at the suggested start plus the longest length that's shown.
+  claim any starts.suggestion(_) returned suggested {
+    any show_time(end, _, _) returned shown {
+      result.ends_with("ends by {shown}.\n")
+        and if starts.is_whole_minute(suggested) {
+          end == suggested + 1m * minutes_covering(timeline.latest_end)
+        }
+    }
+  }
 
   var text = "Start times that suit your free hours:\n"
   for range in ranges { text.add("  {show_span(range, local)}\n") }

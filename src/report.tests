@@ -1,5 +1,5 @@
 import time
-import ./history { History }
+import ./history { History, Record }
 import ./kiln { Controller }
 import ./samples { small_kiln, written }
 
@@ -60,4 +60,34 @@ test "each time that's printed can only mean the one that was found" (
   weekend.expect_span(attended.trim_prefix("  Be there for line 2: "), start + 34, start + 43)
   expect weekend.meanings(ending.trim_prefix("  The program ends by ").trim_suffix("."))
     == [start + 48]
+}
+
+type SlowRate = Int where 1 <= it <= 300
+type Climb = Int where 1 <= it <= 1240
+
+fn read_minutes(text: Str) -> Int {
+  (hours, minutes) = text.cut(':')
+  (hours.to_int() else panic("that's h:mm")) * 60 + (minutes?.to_int() else panic("that's h:mm"))
+}
+
+test "the lengths are rounded up, and the start plus the longest is the end" (
+  rate: SlowRate,
+  recorded: SlowRate,
+  degrees: Climb,
+) {
+  schedule = written("rate={rate},target={20 + degrees}")
+  program = Program.fit(schedule, small_kiln, Controller { steps: 1 }, 10)
+  timeline = Timeline.of(program, History.of([Record { from: 20, to: 1260, rate: recorded }]))
+  lengths = length(timeline)
+    .words()
+    .filter(word => word.has(':'))
+    .map(word => read_minutes(word.trim_chars(ascii_set(",."))))
+  shortest = (60 * degrees).ceil_div(rate)
+  longest = (60 * degrees).ceil_div(min(rate, recorded))
+  expect lengths == if shortest == longest { List.filled(1, longest) } else { [shortest, longest] }
+
+  start = time.parse("2027-01-09T07:30:00Z") else panic("that's a time")
+  utc = zone.parse_posix("UTC0") else panic("that's a zone")
+  expect start_times([Span { from: start, to: start }], timeline, utc)
+    .ends_with("ends by {utc.format("%a %-d %b %H:%M", start + 1m * longest)}.\n")
 }

@@ -19,7 +19,7 @@ const pressing_start = Stage { line: 0, earliest_start: 0s, latest_end: 1m }
 
 pub type NoStart = never_free | past_the_calendar
 
-spec fn is_whole_minute(moment: Moment) -> Bool { moment.micros() % 60_000_000 == 0 }
+pub spec fn is_whole_minute(moment: Moment) -> Bool { moment.micros() % 60_000_000 == 0 }
 
 // The start is one of the times that these ranges show.
 spec fn is_offered(ranges: [Span], start: Moment) -> Bool {

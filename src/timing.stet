@@ -33,6 +33,11 @@ spec fn time_as_keyed(step: Step) -> Int {
     + step.hold * attoseconds(1m)
 }
 
+// The same, but with each degree's time rounded as it is for an end.
+spec fn time_at_best(step: Step) -> Int {
+  (step.target - step.from).abs() * (attoseconds(1h) / step.rate) + step.hold * attoseconds(1m)
+}
+
 // How long a step takes if the kiln passes each degree as slowly as the records point to.
 spec fn time_as_recorded(step: Step, history: History) -> Int {
   ramp_as_recorded(step, history, min(step.from, step.target), max(step.from, step.target))
@@ -87,10 +92,11 @@ pub fn Timeline.of(program: Program, history: History) -> Timeline {
   // Each covers its step's ramp and hold, however the kiln's pace falls between keyed and recorded.
   claim are_stages_of(result.stages, fired, fired.size, history)
 
-  // The firing ends no sooner than as keyed, and no later than as recorded.
-  spec soonest = fired.sum(step => time_as_keyed(step))
+  // The firing ends no sooner than as keyed, and no later than as recorded. Both are rounded
+  // up, so they're the same if no record slows it.
+  spec soonest = fired.sum(step => time_at_best(step))
   spec slowest = fired.sum(step => time_as_recorded(step, history))
-  claim 0 <= soonest - attoseconds(result.earliest_end) < attoseconds(1us)
+  claim 0 <= attoseconds(result.earliest_end) - soonest < attoseconds(1us)
   claim 0 <= attoseconds(result.latest_end) - slowest < attoseconds(1us)
 
   steps = fired_steps(program)
