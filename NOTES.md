@@ -13,6 +13,8 @@ None.
    kiln is as slow as its records say. Its pace at each degree may be anywhere between the keyed
    rate and the slowest record there, or if there's none, at the nearest recorded degree behind.
 6. A mistyped key or a stray unit is refused, and never guessed at.
+7. The suggested start plus the longest length shown is the moment by which the program is said to
+   end.
 
 ## Other rules
 - The tolerance applies to each written rate that a merged step replaces. A hold is never merged
@@ -36,6 +38,8 @@ None.
 - An attended step with no ramp and no hold is a moment at which she has to be free. The minute at
   which her free hours end is too late for it.
 - Every firing is timed from room temperature, and ends with its last step, not when the kiln is cool.
+- The shortest and the longest length are both rounded up to the minute, and one is shown if they
+  then match.
 - The suggested start is 30 minutes into the earliest range, or in its middle if that's sooner.
 - A `--from` that the clocks show twice means the first, and one that they skip is moved forward.
 - A firing that could run past the year 9999 gets no start time.

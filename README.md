@@ -19,7 +19,7 @@ Step  Rate °C/h  Target °C  Hold h:mm  Written on
 Compared with past firings:
   Step 4 asks for 60°C/h. From 1100 to 1222°C the kiln has been as slow as 50°C/h.
   Step 6 asks for 60°C/h. From 900 to 760°C the kiln has no record, and may be slower.
-The program runs for 15:41, or up to 16:05 if the kiln falls behind.
+The program runs for 15:42, or up to 16:06 if the kiln falls behind.
 
 Start times that suit your free hours:
   Fri 8 Jan 22:23 to 22:59

@@ -227,13 +227,13 @@ test "rates are compared with what the kiln has managed" with scenarios {
     Compared with past firings:
       Step 1 asks for 300°F/h. From 1800 to 2100°F the kiln has been as slow as 180°F/h.
       Step 1 asks for 300°F/h. From 2100 to 2232°F the kiln has no record, so the times allow for 180°F/h.
-    The program runs for 7:13, or up to 8:10 if the kiln falls behind.
+    The program runs for 7:13, or up to 8:11 if the kiln falls behind.
     """
 
   with_files("rate=300,target=2232", studio, () => { expect paragraph(1) == expected })
   with_files("rate=180,target=2100", studio, () => {
     expect paragraph(1)
-      == "The kiln has managed all of these rates before.\nThe program runs for 11:17."
+      == "The kiln has managed all of these rates before.\nThe program runs for 11:18."
   })
 }
 

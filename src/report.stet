@@ -77,7 +77,11 @@ pub fn comparison(program: Program, studio: Studio) -> Text {
 }
 
 // The fewest whole minutes that are at least this long.
-spec fn minutes_covering(time: Duration) -> Int { time.micros().ceil_div(60_000_000) }
+fn minutes_covering(time: Duration) -> Int {
+  claim (result - 1) * 60_000_000 < time.micros() <= result * 60_000_000
+
+  time.micros().ceil_div(1m.micros())
+}
 
 pub fn length(timeline: Timeline) -> Text {
   spec least = hours_and_minutes(minutes_covering(timeline.earliest_end))
@@ -87,12 +91,11 @@ pub fn length(timeline: Timeline) -> Text {
     if least == most { "for {most}.\n" } else { "up to {most} if the kiln falls behind.\n" }
   )
 
-  (shortest, longest) = (rounded(timeline.earliest_end), rounded(timeline.latest_end))
+  shortest = hours_and_minutes(minutes_covering(timeline.earliest_end))
+  longest = hours_and_minutes(minutes_covering(timeline.latest_end))
   if shortest == longest { return "The program runs for {shortest}.\n" }
   "The program runs for {shortest}, or up to {longest} if the kiln falls behind.\n"
 }
-
-fn rounded(time: Duration) -> Text { hours_and_minutes((time + 30s) / 1m) }
 
 // Lists the start times, and then lays out the firing for one of the earliest.
 pub fn start_times(ranges: [Span], timeline: Timeline, local: Zone) -> Text {
@@ -151,7 +154,7 @@ pub fn why_no_start(no_start: NoStart, timeline: Timeline, studio: Studio) -> Te
 
   for stage in timeline.stages {
     from = hours_and_minutes(stage.earliest_start / 1m)
-    to = hours_and_minutes(stage.latest_end.round_up(1m) / 1m)
+    to = hours_and_minutes(minutes_covering(stage.latest_end))
     text.add("\n  from {from} to {to} after the start, for line {stage.line}")
   }
 

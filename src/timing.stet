@@ -12,10 +12,11 @@ pub type Timeline {
   pub readonly earliest_end: Duration,
   pub readonly latest_end: Duration,
 }
-  claim @latest_end >= 0s
-  claim @earliest_end <= @latest_end + 1h  // Only rounding could put it later at all.
+  claim 0s <= @earliest_end <= @latest_end
+
+  // Only rounding could put a stage's start after the end at all.
   claim every stage in @stages {
-    0s <= stage.earliest_start <= @earliest_end and stage.latest_end <= @latest_end
+    0s <= stage.earliest_start <= @earliest_end + 1h and stage.latest_end <= @latest_end
   }
 
 // Times are added up in attoseconds, and only the totals are rounded to a Duration's microseconds:
@@ -100,15 +101,17 @@ pub fn Timeline.of(program: Program, history: History) -> Timeline {
   claim 0 <= attoseconds(result.latest_end) - slowest < attoseconds(1us)
 
   steps = fired_steps(program)
-  var stages = List<Stage>(), earliest: i128 = 0, latest: i128 = 0
+  var stages = List<Stage>(), earliest: i128 = 0, shortest: i128 = 0, latest: i128 = 0
   for at, step in steps {
     invariant earliest == steps[..at].sum(each => time_as_keyed(each)) and earliest >= 0
     invariant latest == steps[..at].sum(each => time_as_recorded(each, history)) and latest >= 0
-    invariant earliest <= latest + 9999 * at
+    invariant shortest == steps[..at].sum(each => time_at_best(each))
+    invariant 0 <= shortest <= latest and earliest <= shortest + 9999 * at
     invariant are_stages_of(stages, steps, at, history)
 
     began = earliest
     earliest += programmed_time(step)
+    shortest += shortest_time(step)
     latest += slowest_time(step, history)
     if step.is_attended {
       stages.push(Stage {
@@ -119,7 +122,7 @@ pub fn Timeline.of(program: Program, history: History) -> Timeline {
     }
   }
 
-  Timeline { stages, earliest_end: rounded_down(earliest), latest_end: rounded_up(latest) }
+  Timeline { stages, earliest_end: rounded_up(shortest), latest_end: rounded_up(latest) }
 }
 
 // The written steps, at the rates that are keyed in. Each is timed apart, so that a merge doesn't
@@ -138,11 +141,20 @@ fn programmed_time(step: Step) -> i128 {
   step.degrees() * ((hour + step.rate - 1) / step.rate) + step.hold * minute
 }
 
+fn shortest_time(step: Step) -> i128 {
+  claim result == time_at_best(step) and result >= 0
+
+  // Only the rounding of each degree sets the two apart.
+  claim time_as_keyed(step) <= result + step.degrees()
+
+  step.degrees() * (hour / step.rate) + step.hold * minute
+}
+
 fn slowest_time(step: Step, history: History) -> i128 {
   claim result == time_as_recorded(step, history) and result >= 0
 
-  // The kiln is never ahead of its program, but for the rounding of each degree.
-  claim time_as_keyed(step) <= result + step.degrees()
+  // The kiln is never ahead of its program.
+  claim time_at_best(step) <= result
 
   stretches = history.compare(step)
   var time = step.hold * minute
