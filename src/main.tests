@@ -524,6 +524,7 @@ test "a step beyond a stated limit is refused" with scenarios {
     ("rate=100,target=1261", "goes to 1261°C, and the kiln's limit is 1260°C"),
     ("rate=100,target=19", "goes to 19°C, which is below the room's 20°C"),
     ("rate=301,target=700", "heats at 301°C/h, and the kiln's limit is 300°C/h"),
+    ("rate=400,target=600,hold=20", "has a rate of 400°C/h, and the kiln's limit is 300°C/h"),
     ("rate=151,target=500", "cools at 151°C/h, and the kiln's limit is 150°C/h"),
     ("rate=100,target=700,hold=100h", "holds for 100:00, and the controller's limit is 99:59"),
   )
