@@ -91,3 +91,31 @@ test "the lengths are rounded up, and the start plus the longest is the end" (
   expect start_times([Span { from: start, to: start }], timeline, utc)
     .ends_with("ends by {utc.format("%a %-d %b %H:%M", start + 1m * longest)}.\n")
 }
+
+type Beyond = Int where 301 <= it <= 9999
+
+test "a step that's refused for its rate is said to do what it does" (rate: Beyond) {
+  studio = Studio.parse("""
+    kiln scale=C,max_temp=1260,max_rate=300,max_cooling=150
+    controller steps=3
+    free days=sat,from=9:00,to=17:00
+    """)
+
+  (before, target, words, limit) = each(
+    ("", 21, "heats at", 300),
+    ("", 20, "has a rate of", 300),
+    ("rate=100,target=600", 601, "heats at", 300),
+    ("rate=100,target=600", 600, "has a rate of", 300),
+    ("rate=100,target=600", 599, "cools at", 150),
+    ("rate=100,target=600 rate=100,target=500", 500, "has a rate of", 300),
+  )
+
+  schedule = written("{before} rate={rate},target={target}{each("", ",hold=20")}")
+  _ = Program.fit(schedule, studio.kiln, studio.controller, 10) catch refusal {
+    expect reason(refusal, studio, 10)
+      .ends_with(" {words} {rate}°C/h, and the kiln's limit is {limit}°C/h")
+    return
+  }
+
+  panic("the step should be refused")
+}
