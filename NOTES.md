@@ -33,7 +33,8 @@ None.
 - "Most alike" means the least time, over all merges, between firing each merged ramp at its slowest
   written rate and at its fastest. The records and the free hours play no part in that choice.
 - A step whose target is where the kiln already is has only its hold, if any. Its rate plays no part
-  in a merge, but has to be within `max_rate`, since it may be keyed in.
+  in a merge, but has to be within `max_rate`, since it may be keyed in. If it isn't, the step is
+  said to "have a rate of" that much, and not to heat.
 - An attended step may be merged. Only its own part of the merged ramp is then attended.
 - An attended step with no ramp and no hold is a moment at which she has to be free. The minute at
   which her free hours end is too late for it.

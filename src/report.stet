@@ -196,7 +196,10 @@ fn excess(step: Step, limit: Limit, studio: Studio) -> Text {
   match limit {
     :max_temp => "goes to {target}, and the kiln's limit is {kiln.scale.degrees(kiln.max_temp)}"
     :room => "goes to {target}, which is below the room's {kiln.scale.degrees(kiln.room)}"
-    :max_rate => "heats at {rate}, and the kiln's limit is {kiln.scale.per_hour(kiln.max_rate)}"
+    :max_rate => {
+      action = if step.degrees() == 0 { "has a rate of" } else { "heats at" }
+      "{action} {rate}, and the kiln's limit is {kiln.scale.per_hour(kiln.max_rate)}"
+    }
     :max_cooling =>
       "cools at {rate}, and the kiln's limit is {kiln.scale.per_hour(kiln.max_cooling)}"
     :max_hold => {
