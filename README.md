@@ -100,16 +100,19 @@ For the start times of that program:
 - Each degree of a ramp is compared with the slowest of the records that cover it in that direction.
   If none does, it's compared with the rate that counts at the nearest recorded degree behind it.
 - Every attended step becomes a stage. It begins when the keyed rates would get there, and ends when
-  the kiln would finish it if it were as slow as those records. Each degree's time is counted to
-  the attosecond, and a stage is rounded outward to the microsecond. The firing's shortest and
-  longest lengths are worked out in the same way.
+  the kiln would finish it if it were as slow as those records. So the step falls within its stage
+  if the kiln's pace at each degree is anywhere between the two. Each degree's time is counted to
+  the attosecond, and a stage is rounded outward to the microsecond.
+- The firing's shortest and longest lengths are those at the same two paces, rounded up to the
+  minute. The program is said to end at the suggested start plus the longest length.
 - If you start at any whole minute in an offered range, the clock shows one of your free hours at
   every moment of every stage, even across a clock change. Without a delay timer, so it does for the
   firing's first minute.
 - Of the whole minutes in the three weeks that would suit, the first is offered, and so is each one
   in the 168 hours from it, unless a firing begun in those weeks could reach the last day of 9999.
 
-These proofs stop at the ranges, before they're written as dates. They trust the time zone's rules.
+These proofs stop at the ranges, moments and minutes, before they're written as dates or as h:mm.
+They trust the time zone's rules.
 
 ## What's checked on every run
 Each merge that the search picks is checked against the rules for merging before it's used.
@@ -123,7 +126,7 @@ Each merge that the search picks is checked against the rules for merging before
   is advised is the least, that the most alike steps are the ones merged, and which of the allowed
   rates they get. These are compared with trying every way, on up to eight steps.
 - The text that's printed. The table is read back and checked against generated schedule files, and
-  the times are read back around both clock changes. The warnings, the reasons for a refusal and the
-  firing's length, which is shown to the nearest minute, are tested by examples.
+  the times are read back around both clock changes. So are the lengths, against exact ones for a
+  single ramp. The warnings and the reasons for a refusal are tested by examples.
 - That the rules for stages describe a firing. The start times are compared with a model that fires
   the program a degree at a time, in exact fractions. No test has seen a real kiln.

@@ -102,8 +102,8 @@ pub fn start_times(ranges: [Span], timeline: Timeline, local: Zone) -> Text {
   require ranges.size > 0
 
   // The program is said to end at the suggested start plus the longest length that's shown.
-  claim any starts.suggestion(_) returned suggested {
-    any show_time(end, _, _) returned shown {
+  claim any starts.suggestion(range) returned suggested {
+    range == ranges[0] and any show_time(end, _, _) returned shown {
       result.ends_with("ends by {shown}.\n")
         and if starts.is_whole_minute(suggested) {
           end == suggested + 1m * minutes_covering(timeline.latest_end)

@@ -3,6 +3,7 @@
 import ./history { History }
 import ./program { Program, Segment }
 import ./schedule { Step }
+import ./units { Rate }
 
 // An attended step, with its ramp and its hold.
 pub data Stage { line: Int, earliest_start: Duration, latest_end: Duration }
@@ -199,6 +200,71 @@ proof fn at_one_rate(step: Step, history: History, low: Int, high: Int, rate: In
 proof fn slower_takes_longer(degrees: Int, slower: Int, faster: Int) {
   require degrees >= 0 and 0 < slower <= faster
   claim degrees * (attoseconds(1h) / slower) >= degrees * (attoseconds(1h) / faster)
+}
+
+// The rate at which the kiln really passes each degree of a step is `pace(step, degree)`.
+spec fn is_allowed_for(step: Step, history: History, pace: fn(Step, Int) -> Rate) -> Bool {
+  every degree in degrees_of(step) {
+    slowest_rate(step, history, degree) <= pace(step, degree) <= step.rate
+  }
+}
+
+spec fn degrees_of(step: Step) -> [Int] {
+  range_list(min(step.from, step.target), max(step.from, step.target))
+}
+
+// How long a step then takes, with each degree's time rounded up to the attosecond, or down.
+spec fn paced_up(step: Step, pace: fn(Step, Int) -> Rate) -> Int {
+  degrees_of(step).sum(degree => attoseconds(1h).ceil_div(pace(step, degree)))
+    + step.hold * attoseconds(1m)
+}
+
+spec fn paced_down(step: Step, pace: fn(Step, Int) -> Rate) -> Int {
+  degrees_of(step).sum(degree => attoseconds(1h) / pace(step, degree)) + step.hold * attoseconds(1m)
+}
+
+// However the kiln's pace wanders between the keyed rate and the slowest that the records point to,
+// an attended step neither begins before its stage does, nor ends after it.
+pub proof fn any_pace_is_covered(
+  stage: Stage,
+  steps: [Step],
+  at: Int,
+  history: History,
+  pace: fn(Step, Int) -> Rate,
+) {
+  require 0 <= at < steps.size and stage.is_for(steps, at, history)
+  require every step in steps { is_allowed_for(step, history, pace) }
+  claim attoseconds(stage.earliest_start) <= steps[..at].sum(step => paced_up(step, pace))
+  claim attoseconds(stage.latest_end) >= steps[..at + 1].sum(step => paced_down(step, pace))
+
+  prove every step in steps {
+    time_as_keyed(step) <= paced_up(step, pace)
+      and paced_down(step, pace) <= time_as_recorded(step, history)
+  } by {
+    step_is_covered(step, history, pace)
+  }
+
+  sum_le(steps[..at], step => time_as_keyed(step), step => paced_up(step, pace))
+  sum_le(steps[..at + 1], step => paced_down(step, pace), step => time_as_recorded(step, history))
+}
+
+proof fn step_is_covered(step: Step, history: History, pace: fn(Step, Int) -> Rate) {
+  require is_allowed_for(step, history, pace)
+  claim time_as_keyed(step) <= paced_up(step, pace)
+  claim paced_down(step, pace) <= time_as_recorded(step, history)
+
+  spec whole = attoseconds(1h)
+  sum_bounds(
+    degrees_of(step),
+    degree => attoseconds(1h).ceil_div(pace(step, degree)),
+    whole.ceil_div(step.rate),
+    whole,
+  )
+  sum_le(
+    degrees_of(step),
+    degree => attoseconds(1h) / pace(step, degree),
+    degree => attoseconds(1h) / slowest_rate(step, history, degree),
+  )
 }
 
 fn rounded_down(time: i128) -> Duration {
