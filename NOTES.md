@@ -15,6 +15,7 @@ None.
 6. A mistyped key or a stray unit is refused, and never guessed at.
 7. The suggested start plus the longest length shown is the moment by which the program is said to
    end.
+8. The records never change the numbers that I key in.
 
 ## Other rules
 - The tolerance applies to each written rate that a merged step replaces. A hold is never merged

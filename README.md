@@ -121,6 +121,8 @@ Each merge that the search picks is checked against the rules for merging before
 - Reading the files and `--from`, including the C code and the `free` lines. Keys are compared with
   a plain split, short spellings of numbers and units with the table above, and the ends of comments
   with Unicode's line breaks.
+- That the records never change the numbers to key in. The fitting isn't given them, and generated
+  schedules are run with and without them.
 - That three weeks are enough to find a start despite a clock change, for firings of up to a week.
 - That a schedule is refused as too long only if no merging would fit it, that the tolerance which
   is advised is the least, that the most alike steps are the ones merged, and which of the allowed

@@ -214,6 +214,33 @@ test "the table that's printed keeps the rules, read against the file" (
   })
 }
 
+type Degrees = Int where 0 <= it <= 9999
+data DrawnRecord { from: Degrees, to: Degrees, rate: BaseRate } where from != to
+type FewRecords = List<DrawnRecord> where 1 <= it.size <= 4
+
+test "the records never change the numbers to key in, or a refusal" (
+  drawn: FewSteps,
+  base: BaseRate,
+  surplus: Surplus,
+  records: FewRecords,
+) with scenarios {
+  schedule = write_out(drawn, base).0 + "\nrate=max,target=2000"
+  studio = """
+    kiln scale=F,max_temp=9999,max_rate=9999
+    controller steps={max(drawn.size + 1 - surplus, 1)}
+    free days=mon-sun,from=0:00,to=24:00
+    """
+
+  managed = records.map(record => "managed from={record.from},to={record.to},rate={record.rate}")
+  with_files(schedule, studio, () => {
+    without = fit()
+    scenarios.write_file("studio", "{studio}\n{managed.join("\n")}")
+    recorded = fit()
+    expect recorded.stdout.cut_text("\n\n").0 == without.stdout.cut_text("\n\n").0
+    expect recorded.exit_code == without.exit_code and recorded.stderr == without.stderr
+  })
+}
+
 test "rates are compared with what the kiln has managed" with scenarios {
   studio = """
     kiln scale=F,max_temp=2300,max_rate=600

@@ -23,3 +23,10 @@ code=0
 "$PROGRAM" endless --studio large > out 2> err || code=$?
 test "$code" = 3
 grep -q 'past the year 9999' err
+
+# A record for every other degree, and a climb that has to guess at each of the rest.
+studio 8 | grep -v '^managed' > gappy
+awk 'BEGIN { for (t = 20; t < 9999; t += 2) print "managed from=" t ",to=" t + 1 ",rate=60" }' >> gappy
+"$PROGRAM" climb --studio gappy > out
+test "$(grep -c 'so the times allow for 60' out)" = 4989
+grep -q 'or up to 166:19 if' out
