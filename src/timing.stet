@@ -243,9 +243,6 @@ pub proof fn any_pace_is_covered(
   } by {
     step_is_covered(step, history, pace)
   }
-
-  sum_le(steps[..at], step => time_as_keyed(step), step => paced_up(step, pace))
-  sum_le(steps[..at + 1], step => paced_down(step, pace), step => time_as_recorded(step, history))
 }
 
 proof fn step_is_covered(step: Step, history: History, pace: fn(Step, Int) -> Rate) {
