@@ -9,13 +9,15 @@ None.
 3. The program fits my controller, and asks nothing beyond my kiln's stated limits.
 4. Merging loses no step and no hold, and changes no rate by more than the tolerance. If that can't
    be done, I'm told why and get no numbers.
-5. Whichever of the offered times I start at, I'm free for all of every attended stage, even if the
-   kiln is as slow as its records say. Its pace at each degree may be anywhere between the keyed
-   rate and the slowest record there, or if there's none, at the nearest recorded degree behind.
+5. Whichever of the offered times I start at, I'm free for all of every step and every part of one
+   that I attend, even if the kiln is as slow as its records say. Its pace at each degree may be
+   anywhere between the keyed rate and the slowest record there, or if there's none, at the nearest
+   recorded degree behind.
 6. A mistyped key or a stray unit is refused, and never guessed at.
 7. The suggested start plus the longest length shown is the moment by which the program is said to
    end.
 8. The records never change the numbers that I key in.
+9. What I attend never changes the numbers to key in, the warnings or the firing's length.
 
 ## Other rules
 - The tolerance applies to each written rate that a merged step replaces. A hold is never merged
@@ -36,9 +38,16 @@ None.
 - A step whose target is where the kiln already is has only its hold, if any. Its rate plays no part
   in a merge, but has to be within `max_rate`, since it may be keyed in. If it isn't, the step is
   said to "have a rate of" that much, and not to heat.
-- An attended step may be merged. Only its own part of the merged ramp is then attended.
-- An attended step with no ramp and no hold is a moment at which she has to be free. The minute at
-  which her free hours end is too late for it.
+- An attended step may be merged. Its stages are then timed at the merged rate, but its
+  temperatures, its hold and its end are still those of the written step.
+- A step reaches the temperature that it starts from as it begins, after any hold of the step before.
+  It reaches its target before its own hold.
+- A stage that takes no time in the program is a moment. She has to be free from its soonest time up
+  to and including its latest, so the minute at which her free hours end is too late for it.
+- Besides `600` and `end`, these are moments: a range from the target to `end` on a step with no
+  hold, and plain `attended` or `last` on a step with no ramp and no hold.
+- A moment is shown rounded outward like any stage, so one between two minutes shows them both.
+- Parts that overlap or repeat are never joined. Each gets its own line.
 - Every firing is timed from room temperature, and ends with its last step, not when the kiln is cool.
 - The shortest and the longest length are both rounded up to the minute, and one is shown if they
   then match.
