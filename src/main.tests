@@ -264,9 +264,11 @@ test "rates are compared with what the kiln has managed" with scenarios {
   })
 }
 
-fn expect_report(schedule: Str, studio: Str, stdout: Str) {
+const monday_morning = "2027-01-11T05:00"
+
+fn expect_report(schedule: Str, studio: Str, stdout: Str, from: Str = "2027-01-08T12:00") {
   with_files(schedule, studio, () => {
-    expect fit("--from 2027-01-08T12:00") == CommandResult { exit_code: 0, stdout }
+    expect fit("--from {from}") == CommandResult { exit_code: 0, stdout }
   })
 }
 
@@ -659,6 +661,42 @@ test "an attended moment isn't put just after her free time" with scenarios {
   with_files(schedule, weekend_studio + "controller steps=8,delay_timer", () => {
     expect paragraph(2, "--from 2027-01-07T12:00").lines()[1] == "  Fri 8 Jan 17:00 to 21:59"
   })
+}
+
+test "an attended moment's latest time has to be in her free hours too" with scenarios {
+  schedule = """
+    rate=200,target=620
+    rate=200,target=620,attended
+    """
+
+  studio = """
+    kiln scale=C,max_temp=1300,max_rate=300
+    controller steps=6
+    managed from=20,to=620,rate=150
+    free days=sat-sun,from=7:00,to=18:00
+    """
+
+  stdout = """
+    Key in 2 steps:
+    Step  Rate °C/h  Target °C  Hold h:mm  Written on
+       1        200        620       0:00  line 1
+       2        200        620       0:00  line 2
+
+    Compared with past firings:
+      Step 1 asks for 200°C/h. From 20 to 620°C the kiln has been as slow as 150°C/h.
+    The program runs for 3:00, or up to 4:00 if the kiln falls behind.
+
+    Start times that suit your free hours:
+      Sat 16 Jan 07:00 to 13:59
+      Sun 17 Jan 07:00 to 13:59
+
+    Suggested start: Sat 16 Jan 07:30
+      Be there for line 2: Sat 16 Jan 10:30 to 11:30
+      The program ends by Sat 16 Jan 11:30.
+
+    """
+
+  expect_report(schedule, studio, stdout, from: monday_morning)
 }
 
 test "a firing that runs while the clocks change is started earlier or later" with scenarios {

@@ -33,10 +33,15 @@ spec fn is_home_between(from: Moment, to: Moment, studio: Studio, local: Zone) -
   }
 }
 
+// A moment may come at its very latest time, so she can't leave until just after that.
+spec fn may_leave(start: Moment, stage: Stage) -> Moment {
+  start + stage.latest_end + if stage.is_moment { 1us } else { 0s }
+}
+
 spec fn suits_her(start: Moment, timeline: Timeline, studio: Studio, local: Zone) -> Bool {
   (studio.controller.has_delay_timer or is_home_between(start, start + 1m, studio, local))
     and every stage in timeline.stages {
-      is_home_between(start + stage.earliest_start, start + stage.latest_end, studio, local)
+      is_home_between(start + stage.earliest_start, may_leave(start, stage), studio, local)
     }
 }
 
@@ -93,7 +98,7 @@ pub fn find(timeline: Timeline, studio: Studio, from: Moment, local: Zone) -> Li
     }
   } by {
     prove every stage in stages { is_free_throughout(free, start, stage) } by {
-      one_span_covers(free, start + stage.earliest_start, start + stage.latest_end)
+      one_span_covers(free, start + stage.earliest_start, may_leave(start, stage))
     }
   }
 
@@ -103,7 +108,7 @@ pub fn find(timeline: Timeline, studio: Studio, from: Moment, local: Zone) -> Li
 
 spec fn is_free_throughout(free: [Span], start: Moment, stage: Stage) -> Bool {
   any span in free {
-    span.from <= start + stage.earliest_start < span.to and start + stage.latest_end <= span.to
+    span.from <= start + stage.earliest_start < span.to and may_leave(start, stage) <= span.to
   }
 }
 
@@ -123,7 +128,8 @@ fn is_attendable(free: [Span], start: Moment, stage: Stage) -> Bool {
 
   (begins, ends) = (start + stage.earliest_start, start + stage.latest_end)
   at = free.partition_point(span => span.to <= begins)
-  free.get(at) is some(span) and span.from <= begins and ends <= span.to
+  span = free.get(at) else return false
+  span.from <= begins and if stage.is_moment { ends < span.to } else { ends <= span.to }
 }
 
 // Returns the candidates that suit every stage.

@@ -20,6 +20,13 @@ test "a stage may touch both ends of the free time, but not pass them by a secon
   expect offered([stage(1h - 1s, 2h)], [span(100, 160)]).is_empty()
 }
 
+test "a moment may come as her free time begins, but not as it ends" {
+  expect offered([Stage { ..stage(1h, 1h), is_moment: true }], [span(100, 160)]) == [span(40, 99)]
+  expect offered([Stage { ..stage(1h, 2h), is_moment: true }], [span(100, 160)]).is_empty()
+  expect offered([Stage { ..stage(1h, 2h - 1us), is_moment: true }], [span(100, 160)])
+    == [span(40, 40)]
+}
+
 test "a stage can't bridge a short absence" {
   expect offered([stage(0s, 1h)], [span(0, 50), span(51, 120)]) == [span(51, 60)]
 }
@@ -129,15 +136,17 @@ fn model_recorded_rate(records: [DrawnRecord], start: Int, direction: Int) -> In
   none
 }
 
+// In minutes after the start: the times that she's shown, and when her free hours may end.
+data Visit { from: Int, to: Int, leaves: Int }
+
 // Fires the program a degree at a time, as fast as it's keyed in and as slowly as recorded, in
-// exact fractions of a minute. Returns the minutes after the start between which someone has to be
-// there.
-fn model_attendance(program: Program, records: [DrawnRecord]) -> List<(Int, Int)> {
+// exact fractions of a minute. Returns when someone has to be there.
+fn model_attendance(program: Program, records: [DrawnRecord]) -> List<Visit> {
   var minute: i128 = 1
   for segment in program.segments { minute *= segment.keyed.rate }
   for record in records { minute *= record.rate.rate }
 
-  var attendance = List<(Int, Int)>(), degree = 20, early: i128 = 0, late: i128 = 0
+  var attendance = List<Visit>(), degree = 20, early: i128 = 0, late: i128 = 0
   for segment in program.segments {
     rate = Int(segment.keyed.rate)
     for step in segment.written {
@@ -153,7 +162,9 @@ fn model_attendance(program: Program, records: [DrawnRecord]) -> List<(Int, Int)
       early += minute * step.hold
       late += minute * step.hold
       if step.is_attended {
-        attendance.push((Int(began / minute), Int((late + minute - 1) / minute)))
+        to = Int((late + minute - 1) / minute)
+        leaves = if began == early { Int(late / minute) + 1 } else { to }
+        attendance.push(Visit { from: Int(began / minute), to, leaves })
       }
     }
   }
@@ -214,14 +225,14 @@ test "the starts are those at which a model of the firing finds her home" (
   found = find(timeline, studio, monday + 1m * first - 1s, london()) catch :never_free { [] }
 
   var attendance = model_attendance(program, records), expected = List<Span>()
-  expect attendance == timeline.stages.map(stage => {
+  expect attendance.map(visit => (visit.from, visit.to)) == timeline.stages.map(stage => {
     (stage.earliest_start / 1m, stage.latest_end.round_up(1m) / 1m)
   })
 
-  if not has_delay_timer { attendance.push((0, 1)) }
+  if not has_delay_timer { attendance.push(Visit { from: 0, to: 1, leaves: 1 }) }
   home_for = model_time_at_home(week, windows, first + 23 * day)
   for start in first..first + 21 * day {
-    is_home = attendance.all(((from, to)) => home_for[start + from] >= max(to - from, 1))
+    is_home = attendance.all(visit => home_for[start + visit.from] >= visit.leaves - visit.from)
     if not is_home { continue }
     moment = monday + 1m * start
     if expected.first() is some(earliest) and moment - earliest.from >= 168h { break }

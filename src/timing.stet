@@ -6,7 +6,12 @@ import ./schedule { Step }
 import ./units { Rate }
 
 // An attended step, with its ramp and its hold.
-pub data Stage { line: Int, earliest_start: Duration, latest_end: Duration }
+pub data Stage {
+  line: Int,
+  earliest_start: Duration,
+  latest_end: Duration,
+  is_moment: Bool = false,  // It takes no time in the program, though a slow kiln may put it off.
+}
 
 pub type Timeline {
   pub readonly stages: List<Stage>,
@@ -64,6 +69,7 @@ spec fn Stage.is_for(self, steps: [Step], at: Int, history: History) -> Bool {
   @line == steps[at].line
     and 0 <= begins - attoseconds(@earliest_start) < attoseconds(1us)
     and 0 <= attoseconds(@latest_end) - ends < attoseconds(1us)
+    and @is_moment == (time_as_keyed(steps[at]) == 0)
 }
 
 // The written steps, in order, each with the rate that its segment is keyed in at.
@@ -119,6 +125,7 @@ pub fn Timeline.of(program: Program, history: History) -> Timeline {
         line: step.line,
         earliest_start: rounded_down(began),
         latest_end: rounded_up(latest),
+        is_moment: earliest == began,
       })
     }
   }
