@@ -16,6 +16,10 @@ pub data Step {
 
 pub fn Step.degrees(self) -> Temperature { (@target - @from).abs() }
 
+pub fn Step.passes(self, temperature: Temperature) -> Bool {
+  min(@from, @target) <= temperature <= max(@from, @target)
+}
+
 pub type Schedule { pub readonly steps: List<Step> }
   claim @steps.size > 0
   claim follow_each_other(@steps)
