@@ -59,6 +59,9 @@ pub fn Fields.mistake(self, message: Str) -> Mistake { Mistake { line: @line, me
 
 pub fn Fields.has(self, key: Str) -> Bool { @values.has(key) }
 
+// The key is there with no `=` after it.
+pub fn Fields.is_bare(self, key: Str) -> Bool { @values.get(key) is some(none) }
+
 // A flag takes no value, so that `protected=no` can't be read as protected.
 pub fn Fields.flag(self, key: Str) -> Bool {
   value = @values.get(key) else return false

@@ -93,19 +93,19 @@ fn run(options: Options) {
   }
 
   // Those are the starts that are shown, by the same timeline and in the same zone.
-  claim before report.start_times(shown, laid_out, shown_in) {
+  claim before report.start_times(shown, laid_out, shown_in, _) {
     any starts.find(timed, _, _, found_in) returned found {
       found == shown and identical(laid_out, timed) and identical(shown_in, found_in)
     }
   }
 
   // The length that was shown is that timeline's too.
-  claim before report.start_times(_, laid_out, _) {
+  claim before report.start_times(_, laid_out, _, _) {
     any report.length(measured) returned _ { identical(measured, laid_out) }
   }
 
   claim if succeeds {
-    any report.start_times(_, _, _) returned times {
+    any report.start_times(_, _, _, _) returned times {
       any print(text) returned _ { text.ends_with(times) }
     }
   }
@@ -135,7 +135,7 @@ fn run(options: Options) {
     fail Failure { problem: :no_start, message: report.why_no_start(no_start, timeline, studio) }
   }
 
-  print("\n" + report.start_times(ranges, timeline, local))
+  print("\n" + report.start_times(ranges, timeline, local, studio.kiln.scale))
 }
 
 fn main() -> u8 {

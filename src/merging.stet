@@ -1,4 +1,5 @@
 // When neighboring steps may be merged, and the one step that then stands for them.
+import ./parts { Part }
 import ./schedule { Step, follow_each_other }
 import ./units { Minutes, Rate, Temperature, ramp_time }
 
@@ -139,13 +140,10 @@ pub fn merge(steps: [Step], limits: MergeLimits) -> Step fails Obstacle {
   // The ramp takes as long as was written, or as nearly so as the tolerance allows.
   (lowest, highest) = run.allowed_rates(limits.tolerance)
   rate = if lowest == highest { lowest } else { average_rate(steps).clamp(lowest, highest) }
-  Step {
-    ..steps[0],
-    rate,
-    target: run.target,
-    hold: run.hold,
-    is_attended: steps.any(step => step.is_attended),
-  }
+
+  // Parts are those of a written step, so a merged one has none of its own.
+  attended: List<Part> = if steps.size == 1 { steps[0].attended } else { [] }
+  Step { ..steps[0], rate, target: run.target, hold: run.hold, attended }
 }
 
 // The nearest whole rate that covers the steps' ramps in the same time.

@@ -12,15 +12,13 @@ pub type Part =
   | hold                               // hold
   | last(Minutes)                      // last 40m
 
-// The part means something for this step.
-pub spec fn Part.is_of(self, step: Step) -> Bool {
+// A step with this ramp and this hold has such a part.
+pub fn Part.fits(self, from: Temperature, target: Temperature, hold: Minutes) -> Bool {
   match self {
     :whole | :end => true
-    :at(reached) | :to_end(reached) =>
-      step.from <= reached <= step.target or step.from >= reached >= step.target
-    :between(first, second) =>
-      step.from <= first < second <= step.target or step.from >= first > second >= step.target
-    :hold => step.hold > 0
+    :at(reached) | :to_end(reached) => from <= reached <= target or from >= reached >= target
+    :between(first, second) => from <= first < second <= target or from >= first > second >= target
+    :hold => hold > 0
     :last(minutes) => minutes > 0
   }
 }
@@ -28,7 +26,7 @@ pub spec fn Part.is_of(self, step: Step) -> Bool {
 // Reads the value of a step's `attended`.
 pub fn parse(text: Str, step: Step, scale: Scale) -> List<Part> {
   claim if succeeds {
-    every part in result { part.is_of(step) }
+    every part in result { part.fits(step.from, step.target, step.hold) }
   }
 
   var parts = List<Part>()
@@ -67,7 +65,7 @@ fn starts_with_digit(text: Str) -> Bool { text.get(0) is some(first) and first.i
 
 // Says what's wrong, if the step has no such part.
 fn check(part: Part, step: Step, scale: Scale) {
-  claim succeeds == part.is_of(step)
+  claim succeeds == part.fits(step.from, step.target, step.hold)
 
   match part {
     :whole | :end => {}

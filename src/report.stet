@@ -8,8 +8,8 @@ import ./program { Program, Refusal, Shortfall }
 import ./schedule { Step }
 import ./starts { NoStart }
 import ./studio { Studio }
-import ./timing { Timeline }
-import ./units { hours_and_minutes }
+import ./timing { Stage, Timeline }
+import ./units { Scale, hours_and_minutes }
 
 pub fn numbers_to_key_in(program: Program, studio: Studio) -> Text {
   // The table has a heading, and then each step's own numbers, in order.
@@ -98,7 +98,7 @@ pub fn length(timeline: Timeline) -> Text {
 }
 
 // Lists the start times, and then lays out the firing for one of the earliest.
-pub fn start_times(ranges: [Span], timeline: Timeline, local: Zone) -> Text {
+pub fn start_times(ranges: [Span], timeline: Timeline, local: Zone, scale: Scale) -> Text {
   require ranges.size > 0
 
   // The program is said to end at the suggested start plus the longest length that's shown.
@@ -122,10 +122,23 @@ pub fn start_times(ranges: [Span], timeline: Timeline, local: Zone) -> Text {
       to: (start + stage.latest_end).round_up(1m),
     }
 
-    text.add("  Be there for line {stage.line}: {show_span(attended, local)}\n")
+    text.add("  Be there for {stage_name(stage, scale)}: {show_span(attended, local)}\n")
   }
 
   text + "  The program ends by {show_time((start + timeline.latest_end).round_up(1m), local)}.\n"
+}
+
+fn stage_name(stage: Stage, scale: Scale) -> Text {
+  line = "line {stage.line}"
+  match stage.part {
+    :whole => line
+    :at(reached) => "{line}, at {scale.degrees(reached)}"
+    :end => "{line}, at its end"
+    :between(first, last) => "{line}, from {first} to {scale.degrees(last)}"
+    :to_end(first) => "{line}, from {scale.degrees(first)} to its end"
+    :hold => "{line}, during its hold"
+    :last(minutes) => "{line}, during its last {hours_and_minutes(minutes)}"
+  }
 }
 
 // Names the zone only in the hour that the clocks show twice.
@@ -155,7 +168,7 @@ pub fn why_no_start(no_start: NoStart, timeline: Timeline, studio: Studio) -> Te
   for stage in timeline.stages {
     from = hours_and_minutes(stage.earliest_start / 1m)
     to = hours_and_minutes(minutes_covering(stage.latest_end))
-    text.add("\n  from {from} to {to} after the start, for line {stage.line}")
+    text.add("\n  from {from} to {to} after the start, for {stage_name(stage, studio.kiln.scale)}")
   }
 
   text

@@ -1,6 +1,7 @@
 // A firing schedule as its owner wrote it, with a step on each line.
 import ./fields { Fields, Line, Mistake }
 import ./kiln { Kiln }
+import ./parts { Part }
 import ./units { Minutes, Rate, Temperature }
 
 // Go from one temperature to the target at this rate, and then hold there.
@@ -11,13 +12,18 @@ pub data Step {
   target: Temperature,
   hold: Minutes = 0,
   is_protected: Bool = false,
-  is_attended: Bool = false,
-}
+  attended: List<Part> = [],
+} where every part in attended { part.fits(from, target, hold) }
 
 pub fn Step.degrees(self) -> Temperature { (@target - @from).abs() }
 
 pub fn Step.passes(self, temperature: Temperature) -> Bool {
   min(@from, @target) <= temperature <= max(@from, @target)
+}
+
+// Just the step's ramp, as far as this temperature.
+pub fn Step.ramp_to(self, temperature: Temperature) -> Step {
+  Step { line: @line, from: @from, rate: @rate, target: temperature }
 }
 
 pub type Schedule { pub readonly steps: List<Step> }
@@ -48,13 +54,16 @@ fn parse_step(line: Line, from: Temperature, kiln: Kiln) -> Step {
     if text == "max" { kiln.rate_limit(from, target) } else { kiln.scale.parse_rate(text) }
   })
 
-  Step {
+  step = Step {
     line: line.number,
     from,
     rate,
     target,
     hold: settings.optional("hold", units.parse_minutes) else 0,
     is_protected: settings.flag("protected"),
-    is_attended: settings.flag("attended"),
   }
+
+  if settings.is_bare("attended") { return Step { ..step, attended: [:whole] } }
+  attended = settings.optional("attended", text => parts.parse(text, step, kiln.scale))
+  Step { ..step, attended: attended else [] }
 }

@@ -12,7 +12,7 @@ test "each step starts where the last one ended" {
       target: 480,
       hold: 60,
       is_protected: true,
-      is_attended: true,
+      attended: [:whole],
     },
   ]
 }

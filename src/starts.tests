@@ -161,7 +161,7 @@ fn model_attendance(program: Program, records: [DrawnRecord]) -> List<Visit> {
 
       early += minute * step.hold
       late += minute * step.hold
-      if step.is_attended {
+      if step.attended == [:whole] {
         to = Int((late + minute - 1) / minute)
         leaves = if began == early { Int(late / minute) + 1 } else { to }
         attendance.push(Visit { from: Int(began / minute), to, leaves })

@@ -1,13 +1,15 @@
 // When each part of a firing happens, counted from its start. The controller never runs ahead of
 // its program, but the kiln may fall behind it, so there's an earliest and a latest time.
 import ./history { History }
+import ./parts { Part }
 import ./program { Program, Segment }
 import ./schedule { Step }
-import ./units { Rate }
+import ./units { Rate, Temperature }
 
-// An attended step, with its ramp and its hold.
+// An attended part of a step, which may be all of it.
 pub data Stage {
   line: Int,
+  part: Part = :whole,
   earliest_start: Duration,
   latest_end: Duration,
   is_moment: Bool = false,  // It takes no time in the program, though a slow kiln may put it off.
@@ -59,17 +61,50 @@ spec fn slowest_rate(step: Step, history: History, degree: Int) -> Int {
   min(history.nearest(degree, step.target > step.from) else step.rate, step.rate)
 }
 
-// The stage is from the soonest that steps[at] can begin to the latest that it can end, rounded
-// outward by less than a microsecond.
+// How far into its step a part begins, if the ramp gets to each temperature after `time_to` it.
+spec fn part_begins(step: Step, part: Part, time_to: fn(Temperature) -> Int) -> Int {
+  step_ends = time_to(step.target) + step.hold * attoseconds(1m)
+  match part {
+    :whole => 0
+    :at(first) | :between(first, _) | :to_end(first) => time_to(first)
+    :hold => time_to(step.target)
+    :last(minutes) => max(step_ends - minutes * attoseconds(1m), 0)
+    :end => step_ends
+  }
+}
+
+spec fn part_ends(step: Step, part: Part, time_to: fn(Temperature) -> Int) -> Int {
+  match part {
+    :at(last) | :between(_, last) => time_to(last)
+    :whole | :to_end(_) | :hold | :last(_) | :end =>
+      time_to(step.target) + step.hold * attoseconds(1m)
+  }
+}
+
+spec fn begins_as_keyed(step: Step, part: Part) -> Int {
+  part_begins(step, part, reached => time_as_keyed(step.ramp_to(reached)))
+}
+
+spec fn ends_as_keyed(step: Step, part: Part) -> Int {
+  part_ends(step, part, reached => time_as_keyed(step.ramp_to(reached)))
+}
+
+spec fn ends_as_recorded(step: Step, part: Part, history: History) -> Int {
+  part_ends(step, part, reached => time_as_recorded(step.ramp_to(reached), history))
+}
+
+// The stage is from the soonest that its part of steps[at] can begin to the latest that it can end,
+// rounded outward by less than a microsecond.
 spec fn Stage.is_for(self, steps: [Step], at: Int, history: History) -> Bool {
   require 0 <= at < steps.size
 
-  begins = steps[..at].sum(step => time_as_keyed(step))
-  ends = steps[..at + 1].sum(step => time_as_recorded(step, history))
+  begins = steps[..at].sum(step => time_as_keyed(step)) + begins_as_keyed(steps[at], @part)
+  ends = steps[..at].sum(step => time_as_recorded(step, history))
+    + ends_as_recorded(steps[at], @part, history)
   @line == steps[at].line
     and 0 <= begins - attoseconds(@earliest_start) < attoseconds(1us)
     and 0 <= attoseconds(@latest_end) - ends < attoseconds(1us)
-    and @is_moment == (time_as_keyed(steps[at]) == 0)
+    and @is_moment == (begins_as_keyed(steps[at], @part) == ends_as_keyed(steps[at], @part))
 }
 
 // The written steps, in order, each with the rate that its segment is keyed in at.
@@ -84,8 +119,8 @@ spec fn are_stages_of(stages: [Stage], steps: [Step], end: Int, history: History
   require 0 <= end <= steps.size
 
   every at in 0..end {
-    if steps[at].is_attended {
-      any stage in stages { stage.is_for(steps, at, history) }
+    every part in steps[at].attended {
+      any stage in stages { stage.part == part and stage.is_for(steps, at, history) }
     }
   }
 }
@@ -93,11 +128,11 @@ spec fn are_stages_of(stages: [Stage], steps: [Step], end: Int, history: History
 pub fn Timeline.of(program: Program, history: History) -> Timeline {
   spec fired = at_keyed_rates(program.segments)
 
-  // There's a stage for each attended step, in order, and no other.
-  claim result.stages.map(stage => stage.line)
-    == fired.filter(step => step.is_attended).map(step => step.line)
+  // There's a stage for each attended part, in the order that she wrote them, and no other.
+  claim result.stages.map(stage => (stage.line, stage.part))
+    == fired.flat_map(step => step.attended.map(part => (step.line, part)))
 
-  // Each covers its step's ramp and hold, however the kiln's pace falls between keyed and recorded.
+  // Each covers its part, however the kiln's pace falls between keyed and recorded.
   claim are_stages_of(result.stages, fired, fired.size, history)
 
   // The firing ends no sooner than as keyed, and no later than as recorded. Both are rounded
@@ -116,18 +151,21 @@ pub fn Timeline.of(program: Program, history: History) -> Timeline {
     invariant 0 <= shortest <= latest and earliest <= shortest + 9999 * at
     invariant are_stages_of(stages, steps, at, history)
 
-    began = earliest
+    longest = slowest_time(step, history)
+    stages.append(step.attended.map(part => {
+      (begins, ends) = programmed_span(step, part)
+      Stage {
+        line: step.line,
+        part,
+        earliest_start: rounded_down(earliest + begins),
+        latest_end: rounded_up(latest + slowest_end(step, part, history, longest)),
+        is_moment: begins == ends,
+      }
+    }))
+
     earliest += programmed_time(step)
     shortest += shortest_time(step)
-    latest += slowest_time(step, history)
-    if step.is_attended {
-      stages.push(Stage {
-        line: step.line,
-        earliest_start: rounded_down(began),
-        latest_end: rounded_up(latest),
-        is_moment: earliest == began,
-      })
-    }
+    latest += longest
   }
 
   Timeline { stages, earliest_end: rounded_up(shortest), latest_end: rounded_up(latest) }
@@ -141,6 +179,37 @@ fn fired_steps(program: Program) -> List<Step> {
   program.segments.flat_map(segment => {
     segment.written.map(step => Step { ..step, rate: segment.keyed.rate })
   })
+}
+
+// How far into its step a part begins and ends, if the kiln keeps up.
+fn programmed_span(step: Step, part: Part) -> (i128, i128) {
+  claim result.0 == begins_as_keyed(step, part) and result.1 == ends_as_keyed(step, part)
+
+  end = programmed_time(step)
+  match part {
+    :whole => (0, end)
+    :at(reached) => (time_to_reach(step, reached), time_to_reach(step, reached))
+    :end => (end, end)
+    :between(first, last) => (time_to_reach(step, first), time_to_reach(step, last))
+    :to_end(first) => (time_to_reach(step, first), end)
+    :hold => (time_to_reach(step, step.target), end)
+    :last(minutes) => (max(end - minutes * minute, 0), end)
+  }
+}
+
+fn time_to_reach(step: Step, temperature: Temperature) -> i128 {
+  programmed_time(step.ramp_to(temperature))
+}
+
+// How far into its step a part can end, where `longest` is the slowest time for all of the step.
+fn slowest_end(step: Step, part: Part, history: History, longest: i128) -> i128 {
+  proved require longest == time_as_recorded(step, history)
+  claim result == ends_as_recorded(step, part, history)
+
+  match part {
+    :at(last) | :between(_, last) => slowest_time(step.ramp_to(last), history)
+    :whole | :end | :to_end(_) | :hold | :last(_) => longest
+  }
 }
 
 fn programmed_time(step: Step) -> i128 {

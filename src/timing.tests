@@ -37,6 +37,26 @@ test "a stage inside a merged step is timed at the merged rate" {
     == [Stage { line: 2, earliest_start: 4h, latest_end: 8h }]
 }
 
+// Each stage's start and end in minutes, and whether it's a moment.
+fn minutes(steps: Str, slots: StepCount = 8) -> List<(Int, Int, Bool)> {
+  timeline(steps, slots).stages.map(stage => {
+    (stage.earliest_start / 1m, stage.latest_end / 1m, stage.is_moment)
+  })
+}
+
+test "where holds are merged, a step's hold and end are still its own" {
+  parts = "attended=hold+end+120+last\t25"
+  expect minutes("rate=100,target=120,hold=20,{parts} rate=100,target=120,hold=10", 1)
+    == [(60, 80, false), (80, 80, true), (60, 60, true), (55, 80, false)]
+  expect minutes("rate=100,target=120,hold=20 rate=100,target=120,hold=10,{parts}", 1)
+    == [(80, 90, false), (90, 90, true), (80, 80, true), (80, 90, false)]
+}
+
+test "any part that takes no time is a moment" {
+  expect minutes("rate=100,target=120,attended=120-end rate=100,target=120,attended=last\t5")
+    == [(60, 60, true), (60, 60, true)]
+}
+
 test "fractions of a microsecond add up, and a stage is rounded outward" {
   // A degree at this rate takes 25,714,285 and 5/7 microseconds.
   climb = List.filled_by(14, at => "rate=140,target={21 + at},attended").join(" ")
