@@ -1,5 +1,6 @@
 // These tests run the real main on a simulated machine.
 import server/scenarios { CommandResult, run_command, start_command }
+import ./samples { FewParts, attended_key }
 
 const usual_studio = """
   kiln scale=C,max_temp=1260,max_rate=300,max_cooling=150
@@ -238,6 +239,44 @@ test "the records never change the numbers to key in, or a refusal" (
     recorded = fit()
     expect recorded.stdout.cut_text("\n\n").0 == without.stdout.cut_text("\n\n").0
     expect recorded.exit_code == without.exit_code and recorded.stderr == without.stderr
+  })
+}
+
+type SomeParts = List<FewParts> where 1 <= it.size <= 4
+
+test "what she attends never changes the numbers, the warnings, the length or a refusal" (
+  drawn: FewSteps,
+  base: BaseRate,
+  surplus: Surplus,
+  records: FewRecords,
+  parts: SomeParts,
+) with scenarios {
+  (schedule, steps) = write_out(drawn, base)
+  var lines = schedule.lines().map(line => Text(line)), from = 68
+  for at, step in steps {
+    key = attended_key(parts[at % parts.size], from, step.target, step.hold)
+    lines[step.line - 1] = lines[step.line - 1].replace(",target", "{key},target")
+    from = step.target
+  }
+
+  managed = records.map(record => "managed from={record.from},to={record.to},rate={record.rate}")
+  studio = """
+    kiln scale=F,max_temp=9999,max_rate=9999
+    controller steps={max(steps.size - surplus, 1)}
+    free days=sat-sun,from=7:00,to=18:00
+    """
+
+  with_files(schedule, "{studio}\n{managed.join("\n")}", () => {
+    without = fit()
+    scenarios.write_file("glaze", lines.join("\n"))
+    attended = fit()
+    if without.exit_code == 1 {
+      expect attended == without
+    } else {
+      expect without.stdout.contains("The program runs for")
+      expect attended.stdout.cut_text("\nStart times").0
+        == without.stdout.cut_text("\nStart times").0
+    }
   })
 }
 

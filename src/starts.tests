@@ -1,6 +1,8 @@
 import ./kiln { Controller }
+import ./parts { Part }
 import ./program { Program }
-import ./samples { written }
+import ./samples { FewParts, attended_key, written }
+import ./schedule { Step }
 
 fn at(minute: Int) -> Moment { Moment.epoch() + 1m * minute }
 
@@ -74,7 +76,7 @@ type Level = Int where 0 <= it <= 9
 type Day = Int where 0 <= it <= 6
 type Hour = Int where 0 <= it <= 23
 type FewSlots = Int where 1 <= it <= 5
-data DrawnStep { rate: DrawnRate, move: Move, hold: Hold, is_attended: Bool }
+data DrawnStep { rate: DrawnRate, move: Move, hold: Hold, parts: FewParts }
 data DrawnRecord { rate: DrawnRate, from: Level, to: Level } where from != to
 type FewSteps = List<DrawnStep> where 1 <= it.size <= 5
 type FewRecords = List<DrawnRecord> where it.size <= 4
@@ -106,8 +108,9 @@ fn studio_of(records: [DrawnRecord], windows: [Window], has_delay_timer: Bool) -
 fn program_of(steps: [DrawnStep], slots: FewSlots, studio: Studio) -> Program {
   var lines = List<Text>(), target = 20
   for step in steps {
-    target = max(target + step.move.degrees, 20)
-    attended = if step.is_attended { ",attended" } else { "" }
+    from = target
+    target = max(from + step.move.degrees, 20)
+    attended = attended_key(step.parts, from, target, step.hold.minutes)
     lines.push("rate={step.rate.rate},target={target},hold={step.hold.minutes}{attended}")
   }
 
@@ -139,6 +142,20 @@ fn model_recorded_rate(records: [DrawnRecord], start: Int, direction: Int) -> In
 // In minutes after the start: the times that she's shown, and when her free hours may end.
 data Visit { from: Int, to: Int, leaves: Int }
 
+// When a part begins and ends, in a firing that reaches the step's temperatures at these times.
+fn model_part(part: Part, step: Step, reached: Map<Int, i128>, minute: i128) -> (i128, i128) {
+  (start, end) = (reached[step.from], reached[step.target] + minute * step.hold)
+  match part {
+    :whole => (start, end)
+    :at(degree) => (reached[degree], reached[degree])
+    :end => (end, end)
+    :between(first, second) => (reached[first], reached[second])
+    :to_end(degree) => (reached[degree], end)
+    :hold => (end - minute * step.hold, end)
+    :last(minutes) => (end - min(minute * minutes, end - start), end)
+  }
+}
+
 // Fires the program a degree at a time, as fast as it's keyed in and as slowly as recorded, in
 // exact fractions of a minute. Returns when someone has to be there.
 fn model_attendance(program: Program, records: [DrawnRecord]) -> List<Visit> {
@@ -150,21 +167,25 @@ fn model_attendance(program: Program, records: [DrawnRecord]) -> List<Visit> {
   for segment in program.segments {
     rate = Int(segment.keyed.rate)
     for step in segment.written {
-      began = early
+      var soonest = Map.of_pairs([(degree, early)]), latest = Map.of_pairs([(degree, late)])
       while degree != step.target {
         next = degree + (step.target - degree).sign()
         slowest = model_recorded_rate(records, degree, next - degree) else rate
         early += 60 * minute / rate
         late += 60 * minute / min(slowest, rate)
         degree = next
+        soonest[degree] = early
+        latest[degree] = late
       }
 
       early += minute * step.hold
       late += minute * step.hold
-      if step.attended == [:whole] {
-        to = Int((late + minute - 1) / minute)
-        leaves = if began == early { Int(late / minute) + 1 } else { to }
-        attendance.push(Visit { from: Int(began / minute), to, leaves })
+      for part in step.attended {
+        (begins, ends) = model_part(part, step, soonest, minute)
+        ends_late = model_part(part, step, latest, minute).1
+        to = Int((ends_late + minute - 1) / minute)
+        leaves = if begins == ends { Int(ends_late / minute) + 1 } else { to }
+        attendance.push(Visit { from: Int(begins / minute), to, leaves })
       }
     }
   }
