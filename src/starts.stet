@@ -33,16 +33,16 @@ spec fn is_home_between(from: Moment, to: Moment, studio: Studio, local: Zone) -
   }
 }
 
-// A moment may come at its very latest time, so she can't leave until just after that.
-spec fn may_leave(start: Moment, stage: Stage) -> Moment {
-  start + stage.latest_end + if stage.is_moment { 1us } else { 0s }
+// A stage that's a moment may come at its very latest time, so she has to be there then too.
+spec fn is_home_for(stage: Stage, start: Moment, studio: Studio, local: Zone) -> Bool {
+  (from, to) = (start + stage.earliest_start, start + stage.latest_end)
+  is_home_between(from, to, studio, local)
+    and if stage.is_moment and from < to { studio.free_hours.include(to, local) }
 }
 
 spec fn suits_her(start: Moment, timeline: Timeline, studio: Studio, local: Zone) -> Bool {
   (studio.controller.has_delay_timer or is_home_between(start, start + 1m, studio, local))
-    and every stage in timeline.stages {
-      is_home_between(start + stage.earliest_start, may_leave(start, stage), studio, local)
-    }
+    and every stage in timeline.stages { is_home_for(stage, start, studio, local) }
 }
 
 // Returns a week's ranges of good start times, beginning with the first good one from a time.
@@ -98,7 +98,7 @@ pub fn find(timeline: Timeline, studio: Studio, from: Moment, local: Zone) -> Li
     }
   } by {
     prove every stage in stages { is_free_throughout(free, start, stage) } by {
-      one_span_covers(free, start + stage.earliest_start, may_leave(start, stage))
+      one_span_covers(free, start + stage.earliest_start, start + stage.latest_end)
     }
   }
 
@@ -108,7 +108,9 @@ pub fn find(timeline: Timeline, studio: Studio, from: Moment, local: Zone) -> Li
 
 spec fn is_free_throughout(free: [Span], start: Moment, stage: Stage) -> Bool {
   any span in free {
-    span.from <= start + stage.earliest_start < span.to and may_leave(start, stage) <= span.to
+    span.from <= start + stage.earliest_start < span.to
+      and start + stage.latest_end <= span.to
+      and if stage.is_moment { start + stage.latest_end < span.to }
   }
 }
 

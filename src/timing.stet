@@ -183,7 +183,11 @@ fn fired_steps(program: Program) -> List<Step> {
 
 // How far into its step a part begins and ends, if the kiln keeps up.
 fn programmed_span(step: Step, part: Part) -> (i128, i128) {
+  proved require step.attended.has(part)
   claim result.0 == begins_as_keyed(step, part) and result.1 == ends_as_keyed(step, part)
+
+  // A part never runs backward, or keeps her home outside its own step.
+  claim 0 <= result.0 <= result.1 <= time_as_keyed(step)
 
   end = programmed_time(step)
   match part {
@@ -203,11 +207,14 @@ fn time_to_reach(step: Step, temperature: Temperature) -> i128 {
 
 // How far into its step a part can end, where `longest` is the slowest time for all of the step.
 fn slowest_end(step: Step, part: Part, history: History, longest: i128) -> i128 {
-  proved require longest == time_as_recorded(step, history)
-  claim result == ends_as_recorded(step, part, history)
+  proved require step.attended.has(part) and longest == time_as_recorded(step, history)
+  claim result == ends_as_recorded(step, part, history) and 0 <= result <= longest
 
   match part {
-    :at(last) | :between(_, last) => slowest_time(step.ramp_to(last), history)
+    :at(last) | :between(_, last) => {
+      proof less_takes_no_longer(step, last, history)
+      slowest_time(step.ramp_to(last), history)
+    }
     :whole | :end | :to_end(_) | :hold | :last(_) => longest
   }
 }
@@ -273,6 +280,23 @@ proof fn at_one_rate(step: Step, history: History, low: Int, high: Int, rate: In
   if low < high { at_one_rate(step, history, low, high - 1, rate) }
 }
 
+proof fn less_takes_no_longer(step: Step, reached: Temperature, history: History) {
+  require step.passes(reached)
+  claim time_as_recorded(step.ramp_to(reached), history) <= time_as_recorded(step, history)
+
+  spec ramp = step.ramp_to(reached)
+  spec low = min(step.from, step.target)
+  spec high = max(step.from, step.target)
+  sum_same(
+    degrees_of(ramp),
+    degree => attoseconds(1h) / slowest_rate(ramp, history, degree),
+    degree => attoseconds(1h) / slowest_rate(step, history, degree),
+  )
+  prove range_list(low, high) == range_list(low, reached) + range_list(reached, high)
+  prove ramp_as_recorded(step, history, low, reached) >= 0
+  prove ramp_as_recorded(step, history, reached, high) >= 0
+}
+
 proof fn slower_takes_longer(degrees: Int, slower: Int, faster: Int) {
   require degrees >= 0 and 0 < slower <= faster
   claim degrees * (attoseconds(1h) / slower) >= degrees * (attoseconds(1h) / faster)
@@ -289,18 +313,27 @@ spec fn degrees_of(step: Step) -> [Int] {
   range_list(min(step.from, step.target), max(step.from, step.target))
 }
 
-// How long a step then takes, with each degree's time rounded up to the attosecond, or down.
+// How long its ramp then takes to reach a temperature, with each degree's time rounded up to the
+// attosecond, or down.
+spec fn ramp_paced_up(step: Step, reached: Temperature, pace: fn(Step, Int) -> Rate) -> Int {
+  degrees_of(step.ramp_to(reached)).sum(degree => attoseconds(1h).ceil_div(pace(step, degree)))
+}
+
+spec fn ramp_paced_down(step: Step, reached: Temperature, pace: fn(Step, Int) -> Rate) -> Int {
+  degrees_of(step.ramp_to(reached)).sum(degree => attoseconds(1h) / pace(step, degree))
+}
+
+// The same for all of the step.
 spec fn paced_up(step: Step, pace: fn(Step, Int) -> Rate) -> Int {
-  degrees_of(step).sum(degree => attoseconds(1h).ceil_div(pace(step, degree)))
-    + step.hold * attoseconds(1m)
+  ramp_paced_up(step, step.target, pace) + step.hold * attoseconds(1m)
 }
 
 spec fn paced_down(step: Step, pace: fn(Step, Int) -> Rate) -> Int {
-  degrees_of(step).sum(degree => attoseconds(1h) / pace(step, degree)) + step.hold * attoseconds(1m)
+  ramp_paced_down(step, step.target, pace) + step.hold * attoseconds(1m)
 }
 
 // However the kiln's pace wanders between the keyed rate and the slowest that the records point to,
-// an attended step neither begins before its stage does, nor ends after it.
+// an attended part neither begins before its stage does, nor ends after it.
 pub proof fn any_pace_is_covered(
   stage: Stage,
   steps: [Step],
@@ -309,34 +342,68 @@ pub proof fn any_pace_is_covered(
   pace: fn(Step, Int) -> Rate,
 ) {
   require 0 <= at < steps.size and stage.is_for(steps, at, history)
+  require steps[at].attended.has(stage.part)
   require every step in steps { is_allowed_for(step, history, pace) }
-  claim attoseconds(stage.earliest_start) <= steps[..at].sum(step => paced_up(step, pace))
-  claim attoseconds(stage.latest_end) >= steps[..at + 1].sum(step => paced_down(step, pace))
+  claim attoseconds(stage.earliest_start)
+    <= steps[..at].sum(step => paced_up(step, pace))
+      + part_begins(steps[at], stage.part, reached => ramp_paced_up(steps[at], reached, pace))
+  claim attoseconds(stage.latest_end)
+    >= steps[..at].sum(step => paced_down(step, pace))
+      + part_ends(steps[at], stage.part, reached => ramp_paced_down(steps[at], reached, pace))
 
   prove every step in steps {
     time_as_keyed(step) <= paced_up(step, pace)
       and paced_down(step, pace) <= time_as_recorded(step, history)
   } by {
-    step_is_covered(step, history, pace)
+    ramp_is_covered(step, step.target, history, pace)
   }
+
+  part_is_covered(steps[at], stage.part, history, pace)
 }
 
-proof fn step_is_covered(step: Step, history: History, pace: fn(Step, Int) -> Rate) {
-  require is_allowed_for(step, history, pace)
-  claim time_as_keyed(step) <= paced_up(step, pace)
-  claim paced_down(step, pace) <= time_as_recorded(step, history)
+proof fn part_is_covered(step: Step, part: Part, history: History, pace: fn(Step, Int) -> Rate) {
+  require step.attended.has(part) and is_allowed_for(step, history, pace)
+  claim begins_as_keyed(step, part)
+    <= part_begins(step, part, reached => ramp_paced_up(step, reached, pace))
+  claim ends_as_recorded(step, part, history)
+    >= part_ends(step, part, reached => ramp_paced_down(step, reached, pace))
+
+  ramp_is_covered(step, step.target, history, pace)
+  if part is :at(first) | :to_end(first) | :between(first, _) {
+    ramp_is_covered(step, first, history, pace)
+  }
+
+  if part is :between(_, last) { ramp_is_covered(step, last, history, pace) }
+}
+
+proof fn ramp_is_covered(
+  step: Step,
+  reached: Temperature,
+  history: History,
+  pace: fn(Step, Int) -> Rate,
+) {
+  require step.passes(reached) and is_allowed_for(step, history, pace)
+  claim time_as_keyed(step.ramp_to(reached)) <= ramp_paced_up(step, reached, pace)
+  claim ramp_paced_down(step, reached, pace) <= time_as_recorded(step.ramp_to(reached), history)
 
   spec whole = attoseconds(1h)
+  spec ramp = step.ramp_to(reached)
+  prove every degree in degrees_of(ramp) {
+    slowest_rate(ramp, history, degree) <= pace(step, degree) <= step.rate
+  } by {
+    prove degrees_of(step)[degree - min(step.from, step.target)] == degree
+  }
+
   sum_bounds(
-    degrees_of(step),
+    degrees_of(ramp),
     degree => attoseconds(1h).ceil_div(pace(step, degree)),
     whole.ceil_div(step.rate),
     whole,
   )
   sum_le(
-    degrees_of(step),
+    degrees_of(ramp),
     degree => attoseconds(1h) / pace(step, degree),
-    degree => attoseconds(1h) / slowest_rate(step, history, degree),
+    degree => attoseconds(1h) / slowest_rate(ramp, history, degree),
   )
 }
 
