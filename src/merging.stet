@@ -131,6 +131,8 @@ pub fn merge(steps: [Step], limits: MergeLimits) -> Step fails Obstacle {
   var run = Run.of(steps[0])
   for at in 1..steps.size {
     invariant run.summarizes(steps[..at])
+
+    // Some rate is always allowed, so there's a range to clamp the average to.
     invariant run.allowed_rates(limits.tolerance).0 <= run.allowed_rates(limits.tolerance).1
     invariant has_rate_of_at_least(steps, run.fastest, run.target < run.from)
 

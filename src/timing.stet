@@ -292,6 +292,8 @@ proof fn less_takes_no_longer(step: Step, reached: Temperature, history: History
     degree => attoseconds(1h) / slowest_rate(ramp, history, degree),
     degree => attoseconds(1h) / slowest_rate(step, history, degree),
   )
+
+  // What's left of the ramp is above `reached` if it heats, and below if it cools.
   prove range_list(low, high) == range_list(low, reached) + range_list(reached, high)
   prove ramp_as_recorded(step, history, low, reached) >= 0
   prove ramp_as_recorded(step, history, reached, high) >= 0
