@@ -48,9 +48,29 @@ Each line is a step, such as `rate=60,target=1222,hold=10m,protected,attended`. 
 | `target` | The temperature to reach: `1222` or `1222C` |
 | `hold` | Optional. Minutes, as `90` or `90m`, or hours, as `2h`, `1h30m` or `1:30` |
 | `protected` | Never merge or change this step |
-| `attended` | You want to be there for all of its ramp and its hold |
+| `attended` | You want to be there for all of its ramp and its hold, or just for the parts that you name |
 
 Numbers are whole, and have up to four digits. Any other key or unit is refused.
+
+## Attending parts of a step
+Give `attended` one or more parts, joined by `+`, as in `attended=600+1180-end`.
+
+| Part | When you're there |
+|-|-|
+| `600` | The moment that this step reaches 600 |
+| `end` | The moment that it ends, after any hold |
+| `540-600` | From reaching 540 until reaching 600, without any hold. A cooling step has `700-600` |
+| `1180-end` | From reaching 1180 until it ends |
+| `hold` | All of its hold, which it has to have |
+| `last 40m` | Its last 40 minutes, counting the hold, or all of the step if it's shorter |
+
+Write temperatures as for `target`, and the time after `last` as for `hold`, but above zero. The step
+has to pass each temperature, and the one that it starts from and its target both count. Blanks are
+allowed around `+` and `-`, and parts may overlap or repeat.
+
+Each part is a stage with its own line, in the order that you wrote them, and you needn't be home
+between them. A slow kiln makes even a moment's time uncertain. You then have to be free up to and
+including its latest time, so the minute at which your free hours end is too late for it.
 
 ## The studio file
 See [examples/studio.txt](examples/studio.txt). The keys in brackets are optional.
@@ -99,14 +119,15 @@ A schedule is refused for a limit exactly when a step breaks one, and a refusal 
 For the start times of that program:
 - Each degree of a ramp is compared with the slowest of the records that cover it in that direction.
   If none does, it's compared with the rate that counts at the nearest recorded degree behind it.
-- Every attended step becomes a stage. It begins when the keyed rates would get there, and ends when
-  the kiln would finish it if it were as slow as those records. So the step falls within its stage
-  if the kiln's pace at each degree is anywhere between the two. Each degree's time is counted to
-  the attosecond, and a stage is rounded outward to the microsecond.
+- Every attended step or part becomes a stage, in the order written. It begins when the keyed rates
+  would get there, and ends when the kiln would finish it if it were as slow as those records. So it
+  falls within its stage if the kiln's pace at each degree is anywhere between the two. Each
+  degree's time is counted to the attosecond, and a stage is rounded outward to the microsecond.
 - The firing's shortest and longest lengths are those at the same two paces, rounded up to the
   minute. The program is said to end at the suggested start plus the longest length.
 - If you start at any whole minute in an offered range, the clock shows one of your free hours at
-  every moment of every stage, even across a clock change. Without a delay timer, so it does for the
+  every moment of every stage, even across a clock change. A stage may end just as your free hours
+  do, unless it takes no time in the program. Without a delay timer, you're also free for the
   firing's first minute.
 - Of the whole minutes in the three weeks that would suit, the first is offered, and so is each one
   in the 168 hours from it, unless a firing begun in those weeks could reach the last day of 9999.
@@ -120,15 +141,18 @@ Each merge that the search picks is checked against the rules for merging before
 ## What's only tested
 - Reading the files and `--from`, including the C code and the `free` lines. Keys are compared with
   a plain split, short spellings of numbers and units with the table above, and the ends of comments
-  with Unicode's line breaks.
+  with Unicode's line breaks. Reading the parts after `attended=` is tested by examples.
 - That the records never change the numbers to key in. The fitting isn't given them, and generated
   schedules are run with and without them.
+- That what you attend never changes the numbers, the warnings or the length. Generated schedules are
+  run with and without attended parts.
 - That three weeks are enough to find a start despite a clock change, for firings of up to a week.
 - That a schedule is refused as too long only if no merging would fit it, that the tolerance which
   is advised is the least, that the most alike steps are the ones merged, and which of the allowed
   rates they get. These are compared with trying every way, on up to eight steps.
 - The text that's printed. The table is read back and checked against generated schedule files, and
   the times are read back around both clock changes. So are the lengths, against exact ones for a
-  single ramp. The warnings and the reasons for a refusal are tested by examples.
+  single ramp. The warnings, the names of parts and the reasons for a refusal are tested by
+  examples.
 - That the rules for stages describe a firing. The start times are compared with a model that fires
   the program a degree at a time, in exact fractions. No test has seen a real kiln.

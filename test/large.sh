@@ -30,3 +30,9 @@ awk 'BEGIN { for (t = 20; t < 9999; t += 2) print "managed from=" t ",to=" t + 1
 "$PROGRAM" climb --studio gappy > out
 test "$(grep -c 'so the times allow for 60' out)" = 4989
 grep -q 'or up to 166:19 if' out
+
+# One ramp, with a part for every degree of it. Each takes a minute.
+awk 'BEGIN { printf "rate=60,target=9999,attended=20"; for (t = 21; t <= 9999; t++) printf "+%d", t }' > watched
+TZ=UTC0 "$PROGRAM" watched --studio small --from 2027-01-11T00:00 > out
+test "$(grep -c 'Be there for line 1, at' out)" = 9980
+grep -q 'at 9999°C: Sun 17 Jan 22:49$' out
