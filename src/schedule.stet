@@ -23,6 +23,10 @@ pub fn Step.passes(self, temperature: Temperature) -> Bool {
 
 // Just the step's ramp, as far as this temperature.
 pub fn Step.ramp_to(self, temperature: Temperature) -> Step {
+  // The claims on a part's times call this too, so they couldn't catch a slip here.
+  claim result.from == @from and result.rate == @rate
+  claim result.target == temperature and result.hold == 0
+
   Step { line: @line, from: @from, rate: @rate, target: temperature }
 }
 
