@@ -1,7 +1,16 @@
 # Notes
 
 ## Open questions
-None.
+Rounding to the nearest multiple of `rate_step` would sometimes break rules 2, 3 and 4. The ticket
+doesn't mention them, so they're kept. Is each of these what you want?
+- **A protected step whose rate isn't a multiple** is refused, and not rounded (rule 2). That goes
+  for one that only holds, and for `rate=max`, too. Write a rate that the controller takes.
+- **A rate whose nearest multiple is above the kiln's limit** gets the multiple below (rule 3). With
+  `max_rate=308` and `rate_step=10`, `max` is keyed in as 300. If even `rate_step` is above the limit
+  for a step, the schedule is refused.
+- **A merged rate is still within the tolerance of each written rate once it's rounded** (rule 4). If
+  its nearest multiple isn't, it gets the one on its other side. If neither is, as for 90 and 110 at
+  10% with `rate_step=10`, those steps aren't merged: others are, or the schedule is refused.
 
 ## Rules that must always hold
 1. The kiln is taken to exactly the peak temperature that I wrote, and never above it.
@@ -18,23 +27,30 @@ None.
    end.
 8. The records never change the numbers that I key in.
 9. What I attend never changes the numbers to key in, the warnings or the firing's length.
+10. Every rate that I'm told to key in is a multiple of `rate_step`, and is never zero. The warnings
+    and all of the times go by those rates.
+11. With `rate_step=1`, or none, no rate is rounded and nothing is refused because of it.
 
 ## Other rules
 - The tolerance applies to each written rate that a merged step replaces. A hold is never merged
   away, however short.
+- The tolerance doesn't limit the rounding of a rate that no merge has changed: that of a step on its
+  own, or of merged ramps that were all written with one rate. So 14 may become 10, and so may 3.
+- A rate that's halfway between two multiples of `rate_step` goes to the slower, heating or cooling.
 - A rate that's above the kiln's records, but within its stated limit, gets a warning and is kept.
 - A stray unit is any but the field's own. The other temperature scale is refused, never converted.
 - She has to be home to press start, unless the controller has a delay timer. A timer allows any
   delay, and setting it is up to her.
-- A step beyond a stated limit is refused, and never slowed or lowered to fit. So is a target below
-  room temperature.
+- A step that's written beyond a stated limit is refused, and never slowed or lowered to fit, even if
+  rounding would bring it within. So is a target below room temperature.
 - A line may end with LF, CR LF or CR. Unicode's other line breaks are refused, even in a comment,
   except for a form feed at either end of a line.
 - A key that's given twice is refused, and so is a value on a flag, as in `protected=no`.
 - A merged ramp takes about as long as the written ones did: of the whole rates that the tolerance
-  allows, it gets the one nearest their average.
+  allows, it gets the one nearest their average. That's the rate that is then rounded.
 - "Most alike" means the least time, over all merges, between firing each merged ramp at its slowest
-  written rate and at its fastest. The records and the free hours play no part in that choice.
+  written rate and at its fastest. The records and the free hours play no part in that choice, and
+  `rate_step` only rules merges out.
 - A step whose target is where the kiln already is has only its hold, if any. Its rate plays no part
   in a merge, but has to be within `max_rate`, since it may be keyed in. If it isn't, the step is
   said to "have a rate of" that much, and not to heat.
