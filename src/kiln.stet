@@ -30,14 +30,16 @@ pub data Controller {
   steps: StepCount,
   max_hold: Minutes = longest_hold,
   has_delay_timer: Bool = false,
+  rate_step: Rate = 1,  // It only takes multiples of this as rates.
 }
 
-pub fn Controller.parse(line: Line) -> Controller {
-  settings = Fields.parse(line, ["steps", "max_hold", "delay_timer"])
+pub fn Controller.parse(line: Line, scale: Scale) -> Controller {
+  settings = Fields.parse(line, ["steps", "max_hold", "delay_timer", "rate_step"])
   Controller {
     steps: settings.required("steps", parse_step_count),
     max_hold: settings.optional("max_hold", units.parse_minutes) else longest_hold,
     has_delay_timer: settings.flag("delay_timer"),
+    rate_step: settings.optional("rate_step", text => scale.parse_rate(text)) else 1,
   }
 }
 

@@ -15,7 +15,7 @@ pub fn Studio.parse(file: Str) -> Studio {
   kiln = Kiln.parse(only_line(entries, :kiln))
   Studio {
     kiln,
-    controller: Controller.parse(only_line(entries, :controller)),
+    controller: Controller.parse(only_line(entries, :controller), kiln.scale),
     history: History.of(lines_about(entries, :managed).map(line => Record.parse(line, kiln.scale))),
     free_hours: FreeHours.parse(lines_about(entries, :free)),
   }

@@ -31,3 +31,16 @@ test "a record has to cover some temperatures" {
   expect complaint(kiln_line + "controller steps=8\nmanaged from=600,to=600,rate=100")
     == (3, "from and to should differ")
 }
+
+test "rate_step is written as a rate, and is 1 if it's left out" {
+  (key, rate_step) = each(("", 1), (",rate_step=10", 10), (",rate_step=25C/h", 25))
+  expect Studio.parse(kiln_line + "controller steps=8{key}").controller.rate_step == rate_step
+}
+
+test "a bad rate_step is refused as a bad max_rate is" {
+  value = each("", "=", "=0", "=-10", "=2.5", "=10000", "=10F/h", "=10C", "=max")
+  for_max_rate = complaint("kiln scale=C,max_temp=1260,max_rate{value}").1
+  expect for_max_rate.starts_with("max_rate")
+  expect complaint(kiln_line + "controller steps=8,rate_step{value}")
+    == (2, for_max_rate.replace("max_rate", "rate_step"))
+}
