@@ -22,3 +22,20 @@ pub fn broken_limit(step: Step, kiln: Kiln, controller: Controller) -> Limit? {
   if step.hold > controller.max_hold { return :max_hold }
   none
 }
+
+// Why no rate that the controller takes will do for a step.
+pub type RateProblem = all_too_fast | protected
+
+// The controller takes some rate that the kiln allows, and the step's own if that can't be changed.
+pub spec fn can_be_keyed(step: Step, kiln: Kiln, controller: Controller) -> Bool {
+  controller.rate_step <= (if step.target >= step.from { kiln.max_rate } else { kiln.max_cooling })
+    and (not step.is_protected or step.rate % controller.rate_step == 0)
+}
+
+pub fn rate_problem(step: Step, kiln: Kiln, controller: Controller) -> RateProblem? {
+  claim (result is none) == can_be_keyed(step, kiln, controller)
+
+  if controller.rate_step > kiln.rate_limit(step.from, step.target) { return :all_too_fast }
+  if step.is_protected and step.rate % controller.rate_step != 0 { return :protected }
+  none
+}

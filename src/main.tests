@@ -602,6 +602,57 @@ test "a step beyond a stated limit is refused" with scenarios {
   })
 }
 
+fn in_steps_of(rate_step: Int) -> Text {
+  usual_studio.replace("controller ", "controller rate_step={rate_step},")
+}
+
+test "a protected step is refused if the controller doesn't take its rate" with scenarios {
+  (step, rate) = each(
+    ("rate=55,target=700", 55),
+    ("rate=55,target=600,hold=20", 55),
+    ("rate=max,target=500", 150),
+  )
+
+  with_files("rate=100,target=600,protected\n{step},protected", in_steps_of(20), () => {
+    reason = "line 2 is protected, so its rate of {rate}°C/h can't be rounded"
+    expect fit() == refused("{reason}, and the controller only takes multiples of 20°C/h")
+  })
+}
+
+test "a step is refused if every rate that the controller takes is too fast" with scenarios {
+  schedule = "rate=300,target=600\nrate=150,target=500"
+  (rate_step, line, limit) = each((151, 2, 150), (300, 2, 150), (301, 1, 300))
+  with_files(schedule, in_steps_of(rate_step), () => {
+    reason = "line {line} has to keep to the kiln's limit of {limit}°C/h"
+    expect fit() == refused("{reason}, and the controller only takes multiples of {rate_step}°C/h")
+  })
+
+  with_files(schedule, in_steps_of(150), () => { expect fit().exit_code == 0 })
+}
+
+test "a rate that's written beyond the limit is refused, though it would round to it"
+    with scenarios {
+  with_files("rate=55,target=600,protected\nrate=301,target=700", in_steps_of(10), () => {
+    expect fit() == refused("line 2 heats at 301°C/h, and the kiln's limit is 300°C/h")
+  })
+}
+
+test "a bad rate_step is reported with its file and line" with scenarios {
+  (value, problem) =
+    each(("0", "should be at least 1"), ("10F/h", "has a stray unit (write C/h or no unit)"))
+
+  studio = """
+    kiln scale=C,max_temp=1300,max_rate=300
+    controller steps=6,rate_step={value}
+    free days=sat-sun,from=7:00,to=18:00
+    """
+
+  with_files("rate=100,target=620,attended", studio, () => {
+    stderr = "kilnfit: studio:2: rate_step={value} {problem}\n"
+    expect fit() == CommandResult { exit_code: 2, stderr }
+  })
+}
+
 test "a schedule that can't be merged enough is refused, with each reason" with scenarios {
   schedule = """
     rate=100,target=200

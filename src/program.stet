@@ -1,7 +1,7 @@
 // The steps to key into the controller.
 import ./grouping { Split }
 import ./kiln { Controller, Kiln }
-import ./limits { Limit, is_within_limits }
+import ./limits { Limit, RateProblem, can_be_keyed, is_within_limits }
 import ./merging { MergeLimits, Percent, stands_for }
 import ./schedule { Schedule, Step, follow_each_other }
 
@@ -10,7 +10,10 @@ pub data Segment { keyed: Step, written: List<Step> }
 
 pub type Program { pub readonly segments: List<Segment> }
 
-pub type Refusal = beyond_limit(Step, Limit) | too_many_steps(Shortfall)
+pub type Refusal =
+  | beyond_limit(Step, Limit)
+  | no_rate(Step, RateProblem)
+  | too_many_steps(Shortfall)
 
 // Why merging wasn't enough, and a tolerance at which it would be.
 pub data Shortfall { splits: List<Split>, tolerance_needed: Percent? }
@@ -39,6 +42,16 @@ pub fn Program.fit(
     == any step in schedule.steps { not is_within_limits(step, kiln, controller) }
   claim if fails Refusal.beyond_limit(step, _) {
     schedule.steps.has(step) and not is_within_limits(step, kiln, controller)
+  }
+
+  // Otherwise, it's refused for `rate_step` exactly when there's a step that no rate will do for.
+  claim if every step in schedule.steps { is_within_limits(step, kiln, controller) } {
+    (fails Refusal.no_rate(_, _))
+      == any step in schedule.steps { not can_be_keyed(step, kiln, controller) }
+  }
+
+  claim if fails Refusal.no_rate(step, _) {
+    schedule.steps.has(step) and not can_be_keyed(step, kiln, controller)
   }
 
   // Every written step is there once, in order, and is changed no more than a merge may.
@@ -81,6 +94,12 @@ pub fn Program.fit(
   for step in steps {
     if limits.broken_limit(step, kiln, controller) is some(limit) {
       fail Refusal.beyond_limit(step, limit)
+    }
+  }
+
+  for step in steps {
+    if limits.rate_problem(step, kiln, controller) is some(problem) {
+      fail Refusal.no_rate(step, problem)
     }
   }
 

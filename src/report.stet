@@ -2,7 +2,7 @@
 import unicode
 import zone { Zone }
 import ./free_hours { Span }
-import ./limits { Limit }
+import ./limits { Limit, RateProblem }
 import ./merging { Obstacle, Percent }
 import ./program { Program, Refusal, Shortfall }
 import ./schedule { Step }
@@ -177,8 +177,23 @@ pub fn why_no_start(no_start: NoStart, timeline: Timeline, studio: Studio) -> Te
 pub fn reason(refusal: Refusal, studio: Studio, tolerance: Percent) -> Text {
   match refusal {
     :beyond_limit(step, limit) => "line {step.line} {excess(step, limit, studio)}"
+    :no_rate(step, problem) => "line {step.line} {why_no_rate(step, problem, studio)}"
     :too_many_steps(shortfall) => why_too_long(shortfall, studio, tolerance)
   }
+}
+
+fn why_no_rate(step: Step, problem: RateProblem, studio: Studio) -> Text {
+  kiln = studio.kiln
+  need = match problem {
+    :all_too_fast => {
+      limit = kiln.scale.per_hour(kiln.rate_limit(step.from, step.target))
+      "has to keep to the kiln's limit of {limit}"
+    }
+    :protected => "is protected, so its rate of {kiln.scale.per_hour(step.rate)} can't be rounded"
+  }
+
+  rate_step = kiln.scale.per_hour(studio.controller.rate_step)
+  "{need}, and the controller only takes multiples of {rate_step}"
 }
 
 fn why_too_long(shortfall: Shortfall, studio: Studio, tolerance: Percent) -> Text {
