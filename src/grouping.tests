@@ -1,7 +1,9 @@
-import ./samples { written }
+import ./samples { small_kiln, written }
 
-fn ends(steps: Str, count: StepCount) -> List<Int>? {
-  found = try best_ends(written(steps).steps, count, MergeLimits { tolerance: 10, max_hold: 600 })
+const limits = MergeLimits { tolerance: 10, max_hold: 600, kiln: small_kiln }
+
+fn ends(steps: Str, count: StepCount, rate_step: Int = 1) -> List<Int>? {
+  found = try best_ends(written(steps).steps, count, MergeLimits { ..limits, rate_step })
   found.map(end => Int(end))
 }
 
@@ -14,11 +16,16 @@ test "but not if that would rule out a merge that's needed" {
     == [2, 4]
 }
 
+test "or if no rate that the controller takes is near enough to them" {
+  steps = "rate=60,target=100 rate=65,target=120 rate=95,target=400 rate=105,target=900"
+  expect ends(steps, 3) == [2, 3, 4]
+  expect ends(steps, 3, rate_step: 25) == [1, 2, 4]
+}
+
 expect ends(climb, 4) == [1, 2, 3, 4]
 expect ends(climb, 1) is none
 
 test "the tolerance that's needed may be anything up to 100" {
-  limits = MergeLimits { tolerance: 10, max_hold: 600 }
   steps = written("rate=1,target=30 rate=300,target=600").steps
   expect tolerance_needed(steps, 1, limits) == 100 and tolerance_needed(steps, 2, limits) == 0
 }

@@ -637,6 +637,20 @@ test "a rate that's written beyond the limit is refused, though it would round t
   })
 }
 
+test "steps aren't merged if rounding would take them out of tolerance" with scenarios {
+  reason = """
+    merging within 10% still leaves 2 steps, and the controller holds 1
+      line 2 can't join the step from line 1: no multiple of rate_step that the kiln allows is near enough to their rates
+    It would fit with --tolerance 12.
+    """
+
+  studio = in_steps_of(10).replace("steps=3", "steps=1")
+  with_files("rate=90,target=500\nrate=110,target=900", studio, () => {
+    expect fit() == refused(reason)
+    expect fit("--tolerance 12").exit_code == 0
+  })
+}
+
 test "a bad rate_step is reported with its file and line" with scenarios {
   (value, problem) =
     each(("0", "should be at least 1"), ("10F/h", "has a stray unit (write C/h or no unit)"))

@@ -1,14 +1,19 @@
 // When neighboring steps may be merged, and the one step that then stands for them.
+import ./kiln { Controller, Kiln }
 import ./parts { Part }
 import ./schedule { Step, follow_each_other }
 import ./units { Minutes, Rate, Temperature, ramp_time }
 
 pub type Percent = Int where 0 <= it <= 100
 
-pub data MergeLimits { tolerance: Percent, max_hold: Minutes }
+pub data MergeLimits { tolerance: Percent, max_hold: Minutes, kiln: Kiln, rate_step: Rate = 1 }
+
+pub fn MergeLimits.of(kiln: Kiln, controller: Controller, tolerance: Percent) -> MergeLimits {
+  MergeLimits { tolerance, max_hold: controller.max_hold, kiln, rate_step: controller.rate_step }
+}
 
 // Why a step can't be merged with the steps before it.
-pub type Obstacle = protected | hold | turn | unlike_rates | long_hold
+pub type Obstacle = protected | hold | turn | unlike_rates | no_multiple | long_hold
 
 // A summary of neighboring steps that can be merged: one ramp, and then perhaps a hold.
 pub type Run {
@@ -69,15 +74,30 @@ pub fn Run.joined(self, step: Step, limits: MergeLimits) -> Run fails Obstacle {
 
   (lowest, highest) = run.allowed_rates(limits.tolerance)
   if lowest > highest { fail Obstacle.unlike_rates }
+  (least, most) = run.rounding_range(limits)
+  if least.round_up(limits.rate_step) > most { fail Obstacle.no_multiple }
   run
 }
 
-// The lowest and highest rates that are within tolerance of every ramp in the run. Neither is
-// outside the written rates, so a merge can't break a limit that they kept.
+// The lowest and highest rates that are within tolerance of every ramp in the run.
+fn Run.tolerated_rates(self, tolerance: Percent) -> (Int, Int) {
+  ((@fastest * (100 - tolerance)).ceil_div(100), @slowest * (100 + tolerance) / 100)
+}
+
+// Those of them that aren't outside the written rates, so a merge can't break a limit that they
+// kept.
 fn Run.allowed_rates(self, tolerance: Percent) -> (Int, Int) {
-  lowest = (@fastest * (100 - tolerance)).ceil_div(100)
-  highest = @slowest * (100 + tolerance) / 100
+  (lowest, highest) = @tolerated_rates(tolerance)
   (max(lowest, @slowest), min(highest, @fastest))
+}
+
+// The lowest and highest that the run's rate may be once it's rounded. If its ramps share one rate,
+// merging changes nothing, so it's rounded as each of them would be alone.
+fn Run.rounding_range(self, limits: MergeLimits) -> (Int, Int) {
+  limit = limits.kiln.rate_limit(@from, @target)
+  if @slowest == @fastest { return (1, limit) }
+  (lowest, highest) = @tolerated_rates(limits.tolerance)
+  (max(lowest, 1), min(highest, limit))
 }
 
 // How much a merge would bend the schedule: the time between firing the whole ramp at its slowest

@@ -1,8 +1,9 @@
-import ./samples { written }
+import ./samples { small_kiln, written }
 
 // Returns the merged step's rate, target and hold.
-fn merged(steps: Str, tolerance: Percent = 10) -> (Int, Int, Int) {
-  step = merge(written(steps).steps, MergeLimits { tolerance, max_hold: 120 })
+fn merged(steps: Str, tolerance: Percent = 10, rate_step: Rate = 1) -> (Int, Int, Int) {
+  limits = MergeLimits { tolerance, max_hold: 120, kiln: small_kiln, rate_step }
+  step = merge(written(steps).steps, limits)
   (step.rate, step.target, step.hold)
 }
 
@@ -25,6 +26,14 @@ test "the tolerance is inclusive" {
 
 test "rates can't drift apart a little at a time" {
   expect merged("rate=100,target=200 rate=115,target=400 rate=130,target=600") fails :unlike_rates
+}
+
+test "some multiple of rate_step has to be within the tolerance, and the kiln's limit" {
+  expect merged("rate=90,target=500 rate=110,target=900", rate_step: 10) fails :no_multiple
+  expect merged("rate=90,target=500 rate=110,target=900", 12, rate_step: 10) succeeds
+  expect merged("rate=90,target=500 rate=111,target=900", rate_step: 10) fails :unlike_rates
+  expect merged("rate=295,target=500 rate=300,target=900", rate_step: 80) fails :no_multiple
+  expect merged("rate=3,target=500 rate=4,target=900", 100, rate_step: 10) fails :no_multiple
 }
 
 test "holds at one temperature add up, whatever their rates" {

@@ -104,7 +104,7 @@ pub fn Program.fit(
   }
 
   // Every slot is used, so that nothing is merged that doesn't have to be.
-  merge_limits = MergeLimits { tolerance, max_hold: controller.max_hold }
+  merge_limits = MergeLimits.of(kiln, controller, tolerance)
   ends = grouping.best_ends(steps, min(steps.size, controller.steps), merge_limits)
     else fail Refusal.too_many_steps(Shortfall {
       splits: grouping.fewest_splits(steps, merge_limits),
@@ -145,7 +145,7 @@ fn Segment.of(written: [Step], kiln: Kiln, controller: Controller, tolerance: Pe
   claim is_within_limits(result.keyed, kiln, controller)
   claim every step in written { step.target <= max(result.keyed.from, result.keyed.target) }
 
-  keyed = merging.merge(written, MergeLimits { tolerance, max_hold: controller.max_hold }) catch _ {
+  keyed = merging.merge(written, MergeLimits.of(kiln, controller, tolerance)) catch _ {
     panic("the search only groups steps that can be merged")
   }
 

@@ -215,6 +215,7 @@ table explanation(obstacle: Obstacle) -> Str {
   :hold         => "the hold between them would be lost"
   :turn         => "one heats and the other cools"
   :unlike_rates => "their rates are too far apart"
+  :no_multiple  => "no multiple of rate_step that the kiln allows is near enough to their rates"
   :long_hold    => "together they hold for longer than the controller can"
 }
 
