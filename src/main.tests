@@ -1030,6 +1030,260 @@ test "a mistake in a part is reported as a bad value, and gets no numbers" with 
   })
 }
 
+test "written and merged rates are rounded, and say what they were" with scenarios {
+  schedule = """
+    rate=60,target=100,hold=30
+    rate=140,target=400
+    rate=150,target=600
+    rate=160,target=1000
+    rate=108,target=1100
+    rate=60,target=1220,hold=10,attended
+    rate=150,target=1000
+    rate=140,target=900,hold=20
+    """
+
+  studio = """
+    kiln scale=C,max_temp=1300,max_rate=300
+    controller steps=5,rate_step=10
+    managed from=20,to=1220,rate=160
+    managed from=1220,to=900,rate=180
+    free days=mon-fri,from=18:00,to=23:00
+    free days=sat-sun,from=7:00,to=23:30
+    """
+
+  stdout = """
+    Key in 5 steps:
+    Step  Rate °C/h  Target °C  Hold h:mm  Written on
+       1         60        100       0:30  line 1
+       2        150       1000       0:00  lines 2-4, merged from rates 140, 150, 160, rounded from 151
+       3        110       1100       0:00  line 5, rounded from 108
+       4         60       1220       0:10  line 6
+       5        150        900       0:20  lines 7-8, merged from rates 150, 140, rounded from 147
+
+    The kiln has managed all of these rates before.
+    The program runs for 13:23.
+
+    Start times that suit your free hours:
+      Fri 15 Jan 22:16 to 22:59
+      Sat 16 Jan 07:00 to 12:35
+      Sat 16 Jan 22:16 to 23:29
+      Sun 17 Jan 07:00 to 12:35
+
+    Suggested start: Fri 15 Jan 22:37
+      Be there for line 6: Sat 16 Jan 07:21 to 09:32
+      The program ends by Sat 16 Jan 12:00.
+
+    """
+
+  expect_report(schedule, studio, stdout, from: monday_morning)
+}
+
+test "a rate that's halfway goes to the slower, and parts are timed at the rounded rates"
+    with scenarios {
+  schedule = """
+    rate=83,target=180,hold=60
+    rate=155,target=630,attended=480
+    rate=156,target=950,hold=10,attended=last 40m
+    """
+
+  studio = """
+    kiln scale=C,max_temp=1300,max_rate=300
+    controller steps=6,rate_step=10
+    managed from=20,to=1000,rate=200
+    free days=sat-sun,from=7:00,to=18:00
+    """
+
+  stdout = """
+    Key in 3 steps:
+    Step  Rate °C/h  Target °C  Hold h:mm  Written on
+       1         80        180       1:00  line 1, rounded from 83
+       2        150        630       0:00  line 2, rounded from 155
+       3        160        950       0:10  line 3, rounded from 156
+
+    The kiln has managed all of these rates before.
+    The program runs for 8:10.
+
+    Start times that suit your free hours:
+      Sat 16 Jan 07:00 to 09:50
+      Sun 17 Jan 07:00 to 09:50
+
+    Suggested start: Sat 16 Jan 07:30
+      Be there for line 2, at 480°C: Sat 16 Jan 12:30
+      Be there for line 3, during its last 0:40: Sat 16 Jan 15:00 to 15:40
+      The program ends by Sat 16 Jan 15:40.
+
+    """
+
+  expect_report(schedule, studio, stdout, from: monday_morning)
+}
+
+test "it's the rounded rates that are compared with the records" with scenarios {
+  schedule = """
+    rate=153,target=620
+    rate=117,target=1100,attended
+    """
+
+  studio = """
+    kiln scale=C,max_temp=1300,max_rate=300
+    controller steps=6,rate_step=10
+    managed from=20,to=620,rate=150
+    managed from=620,to=1100,rate=118
+    free days=sat-sun,from=7:00,to=18:00
+    """
+
+  stdout = """
+    Key in 2 steps:
+    Step  Rate °C/h  Target °C  Hold h:mm  Written on
+       1        150        620       0:00  line 1, rounded from 153
+       2        120       1100       0:00  line 2, rounded from 117
+
+    Compared with past firings:
+      Step 2 asks for 120°C/h. From 620 to 1100°C the kiln has been as slow as 118°C/h.
+    The program runs for 8:00, or up to 8:05 if the kiln falls behind.
+
+    Start times that suit your free hours:
+      Sat 16 Jan 07:00 to 09:55
+      Sun 17 Jan 07:00 to 09:55
+
+    Suggested start: Sat 16 Jan 07:30
+      Be there for line 2: Sat 16 Jan 11:30 to 15:35
+      The program ends by Sat 16 Jan 15:35.
+
+    """
+
+  expect_report(schedule, studio, stdout, from: monday_morning)
+}
+
+test "a step that only holds has its rate rounded too" with scenarios {
+  schedule = """
+    rate=333,target=1168
+    rate=333,target=1168,hold=30
+    rate=max,target=1468,hold=10,attended=end
+    rate=108,target=1268
+    """
+
+  studio = """
+    kiln scale=F,max_temp=2350,max_rate=600
+    controller steps=6,rate_step=25F/h
+    managed from=68,to=1500,rate=600
+    managed from=1500,to=900,rate=300
+    free days=sat-sun,from=7:00,to=18:00
+    """
+
+  stdout = """
+    Key in 4 steps:
+    Step  Rate °F/h  Target °F  Hold h:mm  Written on
+       1        325       1168       0:00  line 1, rounded from 333
+       2        325       1168       0:30  line 2, rounded from 333
+       3        600       1468       0:10  line 3
+       4        100       1268       0:00  line 4, rounded from 108
+
+    The kiln has managed all of these rates before.
+    The program runs for 6:34.
+
+    Start times that suit your free hours:
+      Sat 16 Jan 07:00 to 13:26
+      Sun 17 Jan 07:00 to 13:26
+
+    Suggested start: Sat 16 Jan 07:30
+      Be there for line 3, at its end: Sat 16 Jan 12:03 to 12:04
+      The program ends by Sat 16 Jan 14:04.
+
+    """
+
+  expect_report(schedule, studio, stdout, from: monday_morning)
+}
+
+test "a rounded rate can leave her with no start" with scenarios {
+  schedule = """
+    rate=104,target=620,attended
+    """
+
+  studio = """
+    kiln scale=C,max_temp=1300,max_rate=300
+    controller steps=6,rate_step=10
+    managed from=20,to=620,rate=150
+    free days=sat-sun,from=9:00,to=14:50
+    """
+
+  stdout = """
+    Key in 1 step:
+    Step  Rate °C/h  Target °C  Hold h:mm  Written on
+       1        100        620       0:00  line 1, rounded from 104
+
+    The kiln has managed all of these rates before.
+    The program runs for 6:00.
+
+    """
+
+  with_files(schedule, studio, () => {
+    run = fit("--from {monday_morning}")
+    expect run.exit_code == 3 and run.stdout == stdout
+    expect run.stderr.contains("from 0:00 to 6:00 after the start, for line 1")
+  })
+}
+
+test "a rate_step of 1 rounds nothing" with scenarios {
+  schedule = """
+    rate=104,target=620,attended
+    """
+
+  studio = """
+    kiln scale=C,max_temp=1300,max_rate=300
+    controller steps=6,rate_step=1
+    managed from=20,to=620,rate=150
+    free days=sat-sun,from=9:00,to=14:50
+    """
+
+  stdout = """
+    Key in 1 step:
+    Step  Rate °C/h  Target °C  Hold h:mm  Written on
+       1        104        620       0:00  line 1
+
+    The kiln has managed all of these rates before.
+    The program runs for 5:47.
+
+    Start times that suit your free hours:
+      Sat 16 Jan 09:00 to 09:03
+      Sun 17 Jan 09:00 to 09:03
+
+    Suggested start: Sat 16 Jan 09:01
+      Be there for line 1: Sat 16 Jan 09:01 to 14:48
+      The program ends by Sat 16 Jan 14:48.
+
+    """
+
+  expect_report(schedule, studio, stdout, from: monday_morning)
+}
+
+test "no rate is rounded to zero, or past the kiln's limit" with scenarios {
+  schedule = """
+    rate=3,target=100
+    rate=max,target=600
+    rate=max,target=500
+    rate=156,target=500,hold=10
+    rate=60,target=400,protected
+    """
+
+  studio = """
+    kiln scale=C,max_temp=1300,max_rate=308,max_cooling=157
+    controller steps=6,rate_step=10
+    free days=sat-sun,from=7:00,to=18:00
+    """
+
+  expected = """
+    Key in 5 steps:
+    Step  Rate °C/h  Target °C  Hold h:mm  Written on
+       1         10        100       0:00  line 1, rounded from 3
+       2        300        600       0:00  line 2, rounded from 308
+       3        150        500       0:00  line 3, rounded from 157
+       4        160        500       0:10  line 4, rounded from 156
+       5         60        400       0:00  line 5, protected
+    """
+
+  with_files(schedule, studio, () => { expect paragraph(0) == expected })
+}
+
 test "a firing that runs while the clocks change is started earlier or later" with scenarios {
   with_files(overnight, weekend_studio + "controller steps=8,delay_timer", () => {
     expect paragraph(2, "--from 2027-03-27T12:00").lines()[1] == "  Sat 27 Mar 22:00 to 23:30"

@@ -1,6 +1,7 @@
 // When neighboring steps may be merged, and the one step that then stands for them.
 import ./kiln { Controller, Kiln }
 import ./parts { Part }
+import ./rounding
 import ./schedule { Step, follow_each_other }
 import ./units { Minutes, Rate, Temperature, ramp_time }
 
@@ -135,17 +136,20 @@ pub spec fn has_rate_of_at_least(steps: [Step], rate: Int, is_cooling: Bool) -> 
   }
 }
 
+// One step, and what its rate is rounded to for the controller.
+pub data Merged { step: Step, keyed_rate: Rate }
+
 // Returns the one step that stands for these.
-pub fn merge(steps: [Step], limits: MergeLimits) -> Step fails Obstacle {
+pub fn merge(steps: [Step], limits: MergeLimits) -> Merged fails Obstacle {
   require steps.size > 0
   proved require follow_each_other(steps)
-  claim if succeeds { stands_for(result, steps, limits.tolerance) }
+  claim if succeeds { stands_for(result.step, steps, limits.tolerance) }
   claim if succeeds {
-    has_rate_of_at_least(steps, result.rate, result.target < result.from)
+    has_rate_of_at_least(steps, result.step.rate, result.step.target < result.step.from)
   }
 
   claim if succeeds and every step in steps { step.hold <= limits.max_hold } {
-    result.hold <= limits.max_hold
+    result.step.hold <= limits.max_hold
   }
 
   var run = Run.of(steps[0])
@@ -162,10 +166,13 @@ pub fn merge(steps: [Step], limits: MergeLimits) -> Step fails Obstacle {
   // The ramp takes as long as was written, or as nearly so as the tolerance allows.
   (lowest, highest) = run.allowed_rates(limits.tolerance)
   rate = if lowest == highest { lowest } else { average_rate(steps).clamp(lowest, highest) }
+  (least, most) = run.rounding_range(limits)
+  keyed_rate = rounding.nearest_multiple(rate, limits.rate_step, least, most)
 
   // Parts are those of a written step, so a merged one has none of its own.
   attended: List<Part> = if steps.size == 1 { steps[0].attended } else { [] }
-  Step { ..steps[0], rate, target: run.target, hold: run.hold, attended }
+  step = Step { ..steps[0], rate, target: run.target, hold: run.hold, attended }
+  Merged { step, keyed_rate }
 }
 
 // The nearest whole rate that covers the steps' ramps in the same time.

@@ -4,9 +4,13 @@ import ./kiln { Controller, Kiln }
 import ./limits { Limit, RateProblem, can_be_keyed, is_within_limits }
 import ./merging { MergeLimits, Percent, stands_for }
 import ./schedule { Schedule, Step, follow_each_other }
+import ./units { Rate }
 
 // One of the controller's steps, and the written steps that it stands for.
-pub data Segment { keyed: Step, written: List<Step> }
+pub data Segment { keyed: Step, unrounded_rate: Rate, written: List<Step> }
+
+// The step that would be keyed in if the controller took any rate.
+spec fn Segment.unrounded(self) -> Step { Step { ..@keyed, rate: @unrounded_rate } }
 
 pub type Program { pub readonly segments: List<Segment> }
 
@@ -60,7 +64,7 @@ pub fn Program.fit(
   }
 
   claim if succeeds {
-    every segment in result.segments { stands_for(segment.keyed, segment.written, tolerance) }
+    every segment in result.segments { stands_for(segment.unrounded(), segment.written, tolerance) }
   }
 
   // Each segment's `from` is where the controller really is when it gets there.
@@ -141,15 +145,16 @@ pub fn Program.fit(
 fn Segment.of(written: [Step], kiln: Kiln, controller: Controller, tolerance: Percent) -> Segment {
   proved require follow_each_other(written)
   proved require every step in written { is_within_limits(step, kiln, controller) }
-  claim result.written == written and stands_for(result.keyed, written, tolerance)
+  claim result.written == written and stands_for(result.unrounded(), written, tolerance)
   claim is_within_limits(result.keyed, kiln, controller)
   claim every step in written { step.target <= max(result.keyed.from, result.keyed.target) }
 
-  keyed = merging.merge(written, MergeLimits.of(kiln, controller, tolerance)) catch _ {
+  merged = merging.merge(written, MergeLimits.of(kiln, controller, tolerance)) catch _ {
     panic("the search only groups steps that can be merged")
   }
 
-  Segment { keyed, written }
+  keyed = Step { ..merged.step, rate: merged.keyed_rate }
+  Segment { keyed, unrounded_rate: merged.step.rate, written }
 }
 
 spec fn are_connected(segments: [Segment]) -> Bool {

@@ -4,7 +4,7 @@ import zone { Zone }
 import ./free_hours { Span }
 import ./limits { Limit, RateProblem }
 import ./merging { Obstacle, Percent }
-import ./program { Program, Refusal, Shortfall }
+import ./program { Program, Refusal, Segment, Shortfall }
 import ./schedule { Step }
 import ./starts { NoStart }
 import ./studio { Studio }
@@ -28,7 +28,8 @@ pub fn numbers_to_key_in(program: Program, studio: Studio) -> Text {
   for index, segment in program.segments {
     step = segment.keyed
     hold = hours_and_minutes(step.hold)
-    rows.push(["{index + 1}", "{step.rate}", "{step.target}", hold, source(segment.written)])
+    origin = source(segment.written) + rounding_note(segment)
+    rows.push(["{index + 1}", "{step.rate}", "{step.target}", hold, origin])
   }
 
   "Key in {program.segments.size.with_noun("step", "steps")}:\n"
@@ -52,6 +53,11 @@ fn source(written: [Step]) -> Text {
   rates = written.filter(step => step.degrees() > 0).map(step => "{step.rate}")
   lines = "lines {first.line}-{written[written.size - 1].line}, merged"
   if rates.size > 1 { "{lines} from rates {rates.join(", ")}" } else { lines }
+}
+
+fn rounding_note(segment: Segment) -> Text {
+  if segment.keyed.rate == segment.unrounded_rate { return "" }
+  ", rounded from {segment.unrounded_rate}"
 }
 
 // Compares the rates that will be keyed in with the kiln's records.
