@@ -105,6 +105,7 @@ type Minutes = Int where 0 <= it <= 9999
 type BaseRate = Int where 1 <= it <= 7000
 type Faster = Int where 0 <= it <= 40   // In percent, above the schedule's base rate.
 type Surplus = Int where -1 <= it <= 4  // How many more steps there are than slots.
+type Coarse = Int where 2 <= it <= 50   // A controller's rate_step.
 data Drawn { faster: Faster, move: Move, extra: Extra }
 type FewSteps = List<Drawn> where 1 <= it.size <= 12
 
@@ -140,7 +141,15 @@ fn write_out(drawn: [Drawn], base: BaseRate) -> (Text, List<Written>) {
   (lines.join("\n"), steps)
 }
 
-data Row { step: Int, rate: Int, target: Int, hold: Int, first_line: Int, last_line: Int }
+data Row {
+  step: Int,
+  rate: Int,
+  rounded_from: Int?,
+  target: Int,
+  hold: Int,
+  first_line: Int,
+  last_line: Int,
+}
 
 fn number(text: Str) -> Int { text.to_int() else panic("{text} isn't a number") }
 
@@ -153,6 +162,7 @@ fn read_row(line: Str) -> Row {
   Row {
     step: number(step),
     rate: number(rate),
+    rounded_from: line.cut_text(", rounded from ").1.map(text => number(text)),
     target: number(target),
     hold: number(hours) * 60 + number(minutes),
     first_line: number(first),
@@ -160,7 +170,7 @@ fn read_row(line: Str) -> Row {
   }
 }
 
-fn expect_faithful(printed: Str, steps: [Written], slots: Int, tolerance: Int) {
+fn expect_faithful(printed: Str, steps: [Written], slots: Int, tolerance: Int, rate_step: Int) {
   rows = printed.lines()[2..].map(line => read_row(line))
   expect rows.size == min(slots, steps.size) and printed.starts_with("Key in {rows.size} step")
   expect rows.map(row => row.target).max() == steps.map(step => step.target).max()
@@ -170,10 +180,18 @@ fn expect_faithful(printed: Str, steps: [Written], slots: Int, tolerance: Int) {
     own = steps.filter(step => row.first_line <= step.line <= row.last_line)
     expect row.step == index + 1 and row.target == own[own.size - 1].target
     expect row.hold == own.sum(step => step.hold)
+    unrounded = row.rounded_from else row.rate
+    expect row.rate > 0 and row.rate % rate_step == 0 and (row.rate - unrounded).abs() < rate_step
+    expect row.rounded_from != row.rate
+    is_changed_by_merge = own.any(step => step.is_ramp and step.rate != unrounded)
     for step in own {
       expect step.hold == 0 or step.target == row.target
-      expect if own.size == 1 { row.rate == step.rate } else { not step.is_protected }
-      expect not step.is_ramp or (row.rate - step.rate).abs() * 100 <= step.rate * tolerance
+      expect if own.size == 1 { unrounded == step.rate } else { not step.is_protected }
+      expect not step.is_protected or row.rate == step.rate
+      if step.is_ramp and is_changed_by_merge {
+        expect (unrounded - step.rate).abs() * 100 <= step.rate * tolerance
+        expect (row.rate - step.rate).abs() * 100 <= step.rate * tolerance
+      }
     }
 
     covered.extend(own)
@@ -187,19 +205,27 @@ test "the table that's printed keeps the rules, read against the file" (
   base: BaseRate,
   surplus: Surplus,
   is_fahrenheit: Bool,
+  coarse: Coarse,
 ) with scenarios {
+  rate_step = each(1, coarse)
   (schedule, steps) = write_out(drawn, base)
   slots = max(steps.size - surplus, 1)
   first_tolerance = each(0, 10)
   scale = if is_fahrenheit { "F" } else { "C" }
   studio = """
     kiln scale={scale},max_temp=9999,max_rate=9999,room=68
-    controller steps={slots}
+    controller steps={slots},rate_step={rate_step}
     free days=mon-sun,from=0:00,to=24:00
     """
 
   with_files(schedule, studio, () => {
     var run = fit("--tolerance {first_tolerance}"), tolerance = first_tolerance
+    if steps.first_where(step => step.is_protected and step.rate % rate_step != 0) is some(step) {
+      expect run.exit_code == 1 and run.stdout == ""
+      expect run.stderr.contains("line {step.line} is protected, so its rate of {step.rate}°")
+      return
+    }
+
     if run.exit_code == 1 {
       expect run.stdout == "" and steps.size > slots
       if run.stderr.ends_with("No tolerance would make it fit.\n") { return }
@@ -211,7 +237,7 @@ test "the table that's printed keeps the rules, read against the file" (
     printed = run.stdout.cut_text("\n\n").0
     expect run.exit_code == 0
     expect printed.lines()[1] == "Step  Rate °{scale}/h  Target °{scale}  Hold h:mm  Written on"
-    expect_faithful(printed, steps, slots, tolerance)
+    expect_faithful(printed, steps, slots, tolerance, rate_step)
   })
 }
 

@@ -26,6 +26,19 @@ table Extra | text: Str {
   protected | ",protected"
 }
 
+table DrawnRateStep | size: Int {
+  a                 | 2
+  b                 | 7
+  c                 | 10
+  d                 | 20
+  e                 | 25
+  f                 | 45
+  g                 | 60
+}
+
+// Rounding often runs into these limits, and into only one of them.
+const tight_kiln = Kiln { ..small_kiln, max_rate: 140, max_cooling: 135 }
+
 data Drawn { rate: DrawnRate, move: Move, extra: Extra }
 type FewSteps = List<Drawn> where 1 <= it.size <= 8
 type FewSlots = Int where 1 <= it <= 8
@@ -54,14 +67,26 @@ fn model_allows(steps: [Step], rate: Int, tolerance: Int) -> Bool {
     and steps.sum(step => Int(step.hold)) <= 100
 }
 
+// The rates that she could be told to key in for these steps, slowest first.
+fn model_keyable(steps: [Step], tolerance: Int, rate_step: Int) -> List<Int> {
+  limit = if steps[steps.size - 1].target < steps[0].from { 135 } else { 140 }
+  written_rates = ramp_rates(steps)
+  is_one_rate = written_rates.min() == written_rates.max()
+  List.filled_by(limit / rate_step, at => (at + 1) * rate_step).filter(rate => {
+    if steps[0].is_protected { return rate == steps[0].rate }
+    is_one_rate or model_allows(steps, rate, tolerance)
+  })
+}
+
 // Tries every place to cut and every rate.
-fn model_fits(steps: [Step], slots: Int, tolerance: Int) -> Bool {
+fn model_fits(steps: [Step], slots: Int, tolerance: Int, rate_step: Int) -> Bool {
   if steps.is_empty() { return true }
   if slots == 0 { return false }
   for end in 1..=steps.size {
+    if model_keyable(steps[..end], tolerance, rate_step).is_empty() { continue }
     for rate in 90..=135 {
       if not model_allows(steps[..end], rate, tolerance) { continue }
-      if model_fits(steps[end..], slots - 1, tolerance) { return true }
+      if model_fits(steps[end..], slots - 1, tolerance, rate_step) { return true }
       break
     }
   }
@@ -69,16 +94,26 @@ fn model_fits(steps: [Step], slots: Int, tolerance: Int) -> Bool {
   false
 }
 
-test "a schedule is refused only if no merging would fit it" (drawn: FewSteps, slots: FewSlots) {
+test "a schedule is refused only if no merging would fit it" (
+  drawn: FewSteps,
+  slots: FewSlots,
+  coarse: DrawnRateStep,
+) {
+  rate_step = each(1, coarse.size)
   schedule = schedule_of(drawn)
   tolerance: Percent = each(0, 10, 25)
-  controller = Controller { steps: slots, max_hold: 100 }
-  program = Program.fit(schedule, small_kiln, controller, tolerance) catch refusal {
+  controller = Controller { steps: slots, max_hold: 100, rate_step }
+  program = Program.fit(schedule, tight_kiln, controller, tolerance) catch refusal {
+    if refusal is :no_rate(step, :protected) {
+      expect step.is_protected and model_keyable([step], tolerance, rate_step).is_empty()
+      return
+    }
+
     :too_many_steps(shortfall) = refusal else panic("every drawn step is within the limits")
     fewest = shortfall.splits.size + 1
-    expect not model_fits(schedule.steps, slots, tolerance)
-    expect model_fits(schedule.steps, fewest, tolerance)
-    expect not model_fits(schedule.steps, fewest - 1, tolerance)
+    expect not model_fits(schedule.steps, slots, tolerance, rate_step)
+    expect model_fits(schedule.steps, fewest, tolerance, rate_step)
+    expect not model_fits(schedule.steps, fewest - 1, tolerance, rate_step)
     return
   }
 
@@ -86,22 +121,35 @@ test "a schedule is refused only if no merging would fit it" (drawn: FewSteps, s
   expect segments.size == min(slots, schedule.steps.size)
   expect segments.flat_map(segment => segment.written) == schedule.steps
   for segment in segments {
-    expect model_allows(segment.written, segment.keyed.rate, tolerance)
+    expect model_allows(segment.written, segment.unrounded_rate, tolerance)
+    expect segment.keyed.rate
+      == model_keyable(segment.written, tolerance, rate_step)
+        .min_by(rate => { ((rate - segment.unrounded_rate).abs(), rate) })
     expect segment.keyed.target == segment.written[segment.written.size - 1].target
     expect segment.keyed.hold == segment.written.sum(step => Int(step.hold))
   }
 }
 
-test "a refusal advises the least tolerance that would do" (drawn: FewSteps, slots: FewSlots) {
+test "a refusal advises the least tolerance that would do" (
+  drawn: FewSteps,
+  slots: FewSlots,
+  coarse: DrawnRateStep,
+) {
+  rate_step = each(1, coarse.size)
   schedule = schedule_of(drawn)
-  controller = Controller { steps: slots, max_hold: 100 }
-  _ = Program.fit(schedule, small_kiln, controller, each(0, 10)) catch refusal {
+  controller = Controller { steps: slots, max_hold: 100, rate_step }
+  _ = Program.fit(schedule, tight_kiln, controller, each(0, 10)) catch refusal {
+    if refusal is :no_rate(_, _) {
+      expect not model_fits(schedule.steps, drawn.size, 100, rate_step)
+      return
+    }
+
     :too_many_steps(shortfall) = refusal else panic("every drawn step is within the limits")
     if shortfall.tolerance_needed is some(needed) {
-      expect Program.fit(schedule, small_kiln, controller, needed) succeeds
-      expect not model_fits(schedule.steps, slots, needed - 1)
+      expect Program.fit(schedule, tight_kiln, controller, needed) succeeds
+      expect not model_fits(schedule.steps, slots, needed - 1, rate_step)
     } else {
-      expect not model_fits(schedule.steps, slots, 100)
+      expect not model_fits(schedule.steps, slots, 100, rate_step)
     }
 
     return
@@ -130,7 +178,7 @@ fn model_unlikeness(steps: [Step]) -> Int {
 }
 
 // Tries every way to divide the steps among exactly this many slots.
-fn model_least_unlikeness(steps: [Step], slots: Int, tolerance: Int) -> Int? {
+fn model_least_unlikeness(steps: [Step], slots: Int, tolerance: Int, rate_step: Int) -> Int? {
   if slots == 0 {
     return if steps.is_empty() { 0 } else { none }
   }
@@ -138,31 +186,35 @@ fn model_least_unlikeness(steps: [Step], slots: Int, tolerance: Int) -> Int? {
   var totals = List<Int>()
   for end in 1..=steps.size {
     if allowed_rates(steps[..end], tolerance).is_empty() { continue }
-    rest = model_least_unlikeness(steps[end..], slots - 1, tolerance) else continue
+    if model_keyable(steps[..end], tolerance, rate_step).is_empty() { continue }
+    rest = model_least_unlikeness(steps[end..], slots - 1, tolerance, rate_step) else continue
     totals.push(model_unlikeness(steps[..end]) + rest)
   }
 
   totals.min()
 }
 
-test "the steps that are merged are the most alike" (drawn: FewSteps) {
+test "the steps that are merged are the most alike" (drawn: FewSteps, coarse: DrawnRateStep) {
+  rate_step = each(1, coarse.size)
   schedule = schedule_of(drawn)
   tolerance: Percent = each(10, 25)
   for slots in 1..=drawn.size {
-    controller = Controller { steps: slots, max_hold: 100 }
-    program = Program.fit(schedule, small_kiln, controller, tolerance) catch _ { continue }
+    controller = Controller { steps: slots, max_hold: 100, rate_step }
+    program = Program.fit(schedule, tight_kiln, controller, tolerance) catch _ { continue }
     expect program.segments.sum(segment => model_unlikeness(segment.written))
-      == model_least_unlikeness(schedule.steps, slots, tolerance)
+      == model_least_unlikeness(schedule.steps, slots, tolerance, rate_step)
   }
 }
 
 test "a merged rate is the allowed one that's nearest the written ramps' average" (
   drawn: FewSteps,
+  coarse: DrawnRateStep,
 ) {
+  rate_step = each(1, coarse.size)
   tolerance: Percent = each(10, 25)
   for slots in 1..=drawn.size {
-    controller = Controller { steps: slots, max_hold: 100 }
-    program = Program.fit(schedule_of(drawn), small_kiln, controller, tolerance) catch _ {
+    controller = Controller { steps: slots, max_hold: 100, rate_step }
+    program = Program.fit(schedule_of(drawn), tight_kiln, controller, tolerance) catch _ {
       continue
     }
 
@@ -171,7 +223,7 @@ test "a merged rate is the allowed one that's nearest the written ramps' average
       time = model_time(segment.written, step => step.rate)
       distance = model_time(segment.written, _ => 1)
       misses = allowed_rates(segment.written, tolerance).map(rate => (rate * time - distance).abs())
-      expect (segment.keyed.rate * time - distance).abs() == misses.min()
+      expect (segment.unrounded_rate * time - distance).abs() == misses.min()
     }
   }
 }

@@ -105,7 +105,7 @@ fn studio_of(records: [DrawnRecord], windows: [Window], has_delay_timer: Bool) -
 }
 
 // Fits the steps into this many slots, or else as few more as will do.
-fn program_of(steps: [DrawnStep], slots: FewSlots, studio: Studio) -> Program {
+fn program_of(steps: [DrawnStep], slots: FewSlots, rate_step: Int, studio: Studio) -> Program {
   var lines = List<Text>(), target = 20
   for step in steps {
     from = target
@@ -116,7 +116,8 @@ fn program_of(steps: [DrawnStep], slots: FewSlots, studio: Studio) -> Program {
 
   schedule = written(lines.join(" "))
   for count in slots..=5 {
-    return Program.fit(schedule, studio.kiln, Controller { steps: count }, 10) catch _ { continue }
+    controller = Controller { steps: count, rate_step }
+    return Program.fit(schedule, studio.kiln, controller, 10) catch _ { continue }
   }
 
   panic("five steps fit in five slots")
@@ -239,7 +240,7 @@ test "the starts are those at which a model of the firing finds her home" (
   first_hour: Hour,
 ) {
   studio = studio_of(records, windows, has_delay_timer)
-  program = program_of(steps, slots, studio)
+  program = program_of(steps, slots, each(1, 25), studio)
   monday = week.start()
   first = day + first_hour * 60
   timeline = Timeline.of(program, studio.history)
