@@ -1,7 +1,7 @@
 // When neighboring steps may be merged, and the one step that then stands for them.
 import ./kiln { Controller, Kiln }
 import ./parts { Part }
-import ./rounding
+import ./rounding { is_as_near }
 import ./schedule { Step, follow_each_other }
 import ./units { Minutes, Rate, Temperature, ramp_time }
 
@@ -136,6 +136,27 @@ pub spec fn has_rate_of_at_least(steps: [Step], rate: Int, is_cooling: Bool) -> 
   }
 }
 
+// The step that stands for these could be keyed in at this rate.
+pub spec fn may_round_to(merged: Step, rate: Int, steps: [Step], limits: MergeLimits) -> Bool {
+  kiln = limits.kiln
+  rate % limits.rate_step == 0
+    and 0 < rate <= (if merged.target >= merged.from { kiln.max_rate } else { kiln.max_cooling })
+    and (ramps_are_within(steps, merged.rate, 0) or ramps_are_within(steps, rate, limits.tolerance))
+}
+
+pub spec fn ramps_are_within(steps: [Step], rate: Int, tolerance: Int) -> Bool {
+  every step in steps {
+    step.target == step.from or (rate - step.rate).abs() * 100 <= step.rate * tolerance
+  }
+}
+
+// It may round to this rate, and to no nearer one.
+pub spec fn rounds_to(merged: Step, rate: Int, steps: [Step], limits: MergeLimits) -> Bool {
+  may_round_to(merged, rate, steps, limits) and every other: Int {
+    if may_round_to(merged, other, steps, limits) { is_as_near(rate, other, merged.rate) }
+  }
+}
+
 // One step, and what its rate is rounded to for the controller.
 pub data Merged { step: Step, keyed_rate: Rate }
 
@@ -152,6 +173,12 @@ pub fn merge(steps: [Step], limits: MergeLimits) -> Merged fails Obstacle {
     result.step.hold <= limits.max_hold
   }
 
+  claim if succeeds { rounds_to(result.step, result.keyed_rate, steps, limits) }
+  claim if succeeds
+      and result.step.rate <= limits.kiln.rate_limit(result.step.from, result.step.target) {
+    (result.keyed_rate - result.step.rate).abs() < limits.rate_step
+  }
+
   var run = Run.of(steps[0])
   for at in 1..steps.size {
     invariant run.summarizes(steps[..at])
@@ -159,6 +186,14 @@ pub fn merge(steps: [Step], limits: MergeLimits) -> Merged fails Obstacle {
     // Some rate is always allowed, so there's a range to clamp the average to.
     invariant run.allowed_rates(limits.tolerance).0 <= run.allowed_rates(limits.tolerance).1
     invariant has_rate_of_at_least(steps, run.fastest, run.target < run.from)
+
+    // The slowest and the fastest are rates that were written for ramps, if there are any.
+    invariant if run.from == run.target {
+      run.slowest == run.fastest
+    } else {
+      (any step in steps[..at] { step.target != step.from and step.rate == run.slowest })
+        and any step in steps[..at] { step.target != step.from and step.rate == run.fastest }
+    }
 
     run = run.joined(steps[at], limits)
   }

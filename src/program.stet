@@ -2,7 +2,7 @@
 import ./grouping { Split }
 import ./kiln { Controller, Kiln }
 import ./limits { Limit, RateProblem, can_be_keyed, is_within_limits }
-import ./merging { MergeLimits, Percent, stands_for }
+import ./merging { MergeLimits, Percent, ramps_are_within, rounds_to, stands_for }
 import ./schedule { Schedule, Step, follow_each_other }
 import ./units { Rate }
 
@@ -65,6 +65,38 @@ pub fn Program.fit(
 
   claim if succeeds {
     every segment in result.segments { stands_for(segment.unrounded(), segment.written, tolerance) }
+  }
+
+  // The controller takes every rate. None is moved by a whole `rate_step`, so one that it already
+  // takes is left alone, and with a step of 1 they all are.
+  claim if succeeds {
+    every segment in result.segments {
+      segment.keyed.rate % controller.rate_step == 0
+        and (segment.keyed.rate - segment.unrounded_rate).abs() < controller.rate_step
+    }
+  }
+
+  // Each is the nearest that the kiln's limit and the tolerance allow.
+  spec stated = MergeLimits {
+    tolerance,
+    max_hold: controller.max_hold,
+    kiln,
+    rate_step: controller.rate_step,
+  }
+
+  claim if succeeds {
+    every segment in result.segments {
+      rounds_to(segment.unrounded(), segment.keyed.rate, segment.written, stated)
+    }
+  }
+
+  // If a merge changes any ramp's rate, the one that's keyed in is within the tolerance of them
+  // all.
+  claim if succeeds {
+    every segment in result.segments {
+      ramps_are_within(segment.written, segment.unrounded_rate, 0)
+        or ramps_are_within(segment.written, segment.keyed.rate, tolerance)
+    }
   }
 
   // Each segment's `from` is where the controller really is when it gets there.
@@ -145,8 +177,17 @@ pub fn Program.fit(
 fn Segment.of(written: [Step], kiln: Kiln, controller: Controller, tolerance: Percent) -> Segment {
   proved require follow_each_other(written)
   proved require every step in written { is_within_limits(step, kiln, controller) }
+  proved require every step in written { can_be_keyed(step, kiln, controller) }
   claim result.written == written and stands_for(result.unrounded(), written, tolerance)
   claim is_within_limits(result.keyed, kiln, controller)
+  claim rounds_to(
+    result.unrounded(),
+    result.keyed.rate,
+    written,
+    MergeLimits.of(kiln, controller, tolerance),
+  )
+  claim (result.keyed.rate - result.unrounded_rate).abs() < controller.rate_step
+  claim every step in written { not step.is_protected or result.keyed == step }
   claim every step in written { step.target <= max(result.keyed.from, result.keyed.target) }
 
   merged = merging.merge(written, MergeLimits.of(kiln, controller, tolerance)) catch _ {
