@@ -78,7 +78,7 @@ See [examples/studio.txt](examples/studio.txt). The keys in brackets are optiona
 | Line | Keys |
 |-|-|
 | `kiln`, once | `scale` (`C` or `F`), `max_temp`, `max_rate`, [`max_cooling`, or else `max_rate`], [`room`, or else 20°C or 68°F] |
-| `controller`, once | `steps`, [`max_hold`], [`delay_timer`, if it can start while you're out] |
+| `controller`, once | `steps`, [`max_hold`], [`delay_timer`, if it can start while you're out], [`rate_step`, or else 1] |
 | `managed`, for each record | `from`, `to` and `rate`: what the kiln has done before, heating or cooling |
 | `free`, for each free time | `days` (`sat` or `mon-fri`), and `from` and `to` (`18:00`), which may pass midnight |
 
@@ -103,18 +103,39 @@ of theirs. `--tolerance 15` makes that 15%. Holds at one temperature are added t
 The search is instant for a real controller, but its time grows with the cube of the size: fitting
 2,000 alike steps into 1,000 takes about ten seconds.
 
+## Rounding the rates
+If your controller's rate goes up by 10 at each press, write `controller steps=6,rate_step=10`, or
+`rate_step=10C/h`. Each rate in the table, after any merging, is then rounded to the nearest multiple
+of 10. Halfway goes to the slower, and none becomes zero. A row that this changes ends with the rate
+that it would have had, as in `line 6, rounded from 108`. The warnings and all of the times go by the
+rates in the table. Targets, holds and records aren't rounded.
+
+Rounding gives way to three things:
+- **Protection.** A protected step whose rate isn't a multiple is refused.
+- **The kiln's limit.** A rate that would be rounded past it is rounded down. A step whose limit is
+  below `rate_step` is refused.
+- **The tolerance.** Ramps with different rates are merged only if some multiple is within the
+  tolerance of each and within the kiln's limit, and they get the nearest such one. The tolerance
+  doesn't limit the rounding of a step on its own, or of merged ramps that all have one rate.
+
 ## What's proved
 For any schedule and studio, once they're read, if a program is made:
 - It reaches exactly the written peak temperature, and no target is above that.
 - Each protected step is in it unchanged, and starts from the same temperature.
 - It has no more steps than the controller, and no rate, target or hold beyond the stated limits.
 - Every written step is in it once, in order. Each hold keeps its length and its temperature, and
-  each ramp keeps its direction and a rate that's within the tolerance.
+  each ramp keeps its direction and, before rounding, a rate that's within the tolerance. If a merge
+  changes a ramp's rate, the rounded rate is within the tolerance too.
+- Every rate is a multiple of `rate_step`, and above zero. It's the nearest one that the kiln's limit
+  and the tolerance allow, and the slower of two that are as near. Rounding moves a rate by less than
+  `rate_step`, so a step of 1 moves none.
 - Steps are merged only if there are too many, and only until they fit.
 - The table has a row for each of its steps, with that step's number, rate, target and hold. The
   proof stops at the cells, before they're lined up in columns and written out.
 
-A schedule is refused for a limit exactly when a step breaks one, and a refusal prints no numbers.
+A schedule is refused for a limit exactly when a step breaks one. If none does, it's refused for a
+step's rate exactly when that's protected and isn't a multiple of `rate_step`, or its limit is below
+`rate_step`. A refusal prints no numbers.
 
 For the start times of that program:
 - Each degree of a ramp is compared with the slowest of the records that cover it in that direction.
@@ -149,10 +170,11 @@ Each merge that the search picks is checked against the rules for merging before
 - That three weeks are enough to find a start despite a clock change, for firings of up to a week.
 - That a schedule is refused as too long only if no merging would fit it, that the tolerance which
   is advised is the least, that the most alike steps are the ones merged, and which of the allowed
-  rates they get. These are compared with trying every way, on up to eight steps.
-- The text that's printed. The table is read back and checked against generated schedule files, and
-  the times are read back around both clock changes. So are the lengths, against exact ones for a
-  single ramp. The warnings, the names of parts and the reasons for a refusal are tested by
-  examples.
+  rates they get before rounding. These are compared with trying every way, on up to eight steps,
+  with and without a `rate_step`.
+- The text that's printed. The table, with each "rounded from", is read back and checked against
+  generated schedule files, and the times are read back around both clock changes. So are the
+  lengths, against exact ones for a single ramp. The warnings, the names of parts and the reasons for
+  a refusal are tested by examples.
 - That the rules for stages describe a firing. The start times are compared with a model that fires
   the program a degree at a time, in exact fractions. No test has seen a real kiln.

@@ -36,3 +36,10 @@ awk 'BEGIN { printf "rate=60,target=9999,attended=20"; for (t = 21; t <= 9999; t
 TZ=UTC0 "$PROGRAM" watched --studio small --from 2027-01-11T00:00 > out
 test "$(grep -c 'Be there for line 1, at' out)" = 9980
 grep -q 'at 9999°C: Sun 17 Jan 22:49$' out
+
+# As many steps as a controller can have, and each one's rate is rounded from 104 to 100.
+awk 'BEGIN { for (t = 21; t <= 9999; t++) print "rate=104,target=" t; for (i = 0; i < 20; i++) print "rate=104,target=9999" }' > uneven
+studio 9999,rate_step=10 > coarse
+"$PROGRAM" uneven --studio coarse > out
+test "$(grep -Ec '^ *[0-9]+ +100 .*, rounded from 104$' out)" = 9999
+grep -q 'runs for 99:48\.' out
