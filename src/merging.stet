@@ -52,7 +52,7 @@ pub fn Run.of(step: Step) -> Run {
 }
 
 // Returns the run with the step that follows it added.
-pub fn Run.joined(self, step: Step, limits: MergeLimits) -> Run fails Obstacle {
+pub inline fn Run.joined(self, step: Step, limits: MergeLimits) -> Run fails Obstacle {
   if @is_protected or step.is_protected { fail Obstacle.protected }
 
   hold = @hold + step.hold
@@ -75,6 +75,10 @@ pub fn Run.joined(self, step: Step, limits: MergeLimits) -> Run fails Obstacle {
 
   (lowest, highest) = run.allowed_rates(limits.tolerance)
   if lowest > highest { fail Obstacle.unlike_rates }
+
+  // Every allowed rate is a multiple of 1, and checking that would slow the search by a tenth.
+  if limits.rate_step == 1 { return run }
+
   (least, most) = run.rounding_range(limits)
   if least.round_up(limits.rate_step) > most { fail Obstacle.no_multiple }
   run
