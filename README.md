@@ -124,37 +124,42 @@ For any schedule and studio, once they're read, if a program is made:
 - Each protected step is in it unchanged, and starts from the same temperature.
 - It has no more steps than the controller, and no rate, target or hold beyond the stated limits.
 - Every written step is in it once, in order. Each hold keeps its length and its temperature, and
-  each ramp keeps its direction and, before rounding, a rate that's within the tolerance. If a merge
-  changes a ramp's rate, the rounded rate is within the tolerance too.
-- Every rate is a multiple of `rate_step`, and above zero. It's the nearest one that the kiln's limit
-  and the tolerance allow, and the slower of two that are as near. Rounding moves a rate by less than
-  `rate_step`, so a step of 1 moves none.
+  each ramp keeps its direction.
+- If ramps with different rates are merged, the rate that you key in is within the tolerance of each.
+  Any other ramp is only rounded, and the tolerance doesn't limit that: with `rate_step=10`, a rate
+  of 3 becomes 10.
+- Every rate is a multiple of `rate_step`, and above zero. It's the nearest to the written or merged
+  rate that the rules above allow, and a tie goes to the slower. Rounding moves a rate by less than
+  `rate_step`, so `rate_step=1` moves none.
 - Steps are merged only if there are too many, and only until they fit.
-- The table has a row for each of its steps, with that step's number, rate, target and hold. The
-  proof stops at the cells, before they're lined up in columns and written out.
+- The table has a row for each step to key in, with its number, rate, target and hold. Lining them
+  up in columns is only tested.
 
-A schedule is refused for a limit exactly when a step breaks one. If none does, it's refused for a
-step's rate exactly when that's protected and isn't a multiple of `rate_step`, or its limit is below
-`rate_step`. A refusal prints no numbers.
+For refusals:
+- A schedule is refused for a limit exactly when a step breaks one.
+- Otherwise, it's refused for a step's rate exactly when the step is protected and its rate isn't a
+  multiple of `rate_step`, or the kiln's limit for that step is below `rate_step`.
+- A refusal prints no numbers.
 
-For the start times of that program:
+For the start times, if the kiln begins at room temperature:
 - Each degree of a ramp is compared with the slowest of the records that cover it in that direction.
   If none does, it's compared with the rate that counts at the nearest recorded degree behind it.
-- Every attended step or part becomes a stage, in the order written. It begins when the keyed rates
-  would get there, and ends when the kiln would finish it if it were as slow as those records. So it
-  falls within its stage if the kiln's pace at each degree is anywhere between the two. Each
-  degree's time is counted to the attosecond, and a stage is rounded outward to the microsecond.
+- Every attended step or part gets a stage, in the order written. The stage begins when the keyed
+  rates would get there, and ends when a kiln as slow as those records would finish it, to the
+  microsecond. So it covers what you attend if the kiln's pace at each degree is between the two.
 - The firing's shortest and longest lengths are those at the same two paces, rounded up to the
   minute. The program is said to end at the suggested start plus the longest length.
 - If you start at any whole minute in an offered range, the clock shows one of your free hours at
   every moment of every stage, even across a clock change. A stage may end just as your free hours
   do, unless it takes no time in the program. Without a delay timer, you're also free for the
   firing's first minute.
-- Of the whole minutes in the three weeks that would suit, the first is offered, and so is each one
-  in the 168 hours from it, unless a firing begun in those weeks could reach the last day of 9999.
+- Within the three weeks that are searched, the first whole minute that suits you is offered. So is
+  every one that suits in the next 168 hours. The exception is a firing that could reach the last
+  day of the year 9999.
 
-These proofs stop at the ranges, moments and minutes, before they're written as dates or as h:mm.
-They trust the time zone's rules.
+These proofs cover the starts and stages that are worked out. It's only tested that the printed
+ranges, "Suggested start" and "Be there" times match them, that the warnings go by the rates in the
+table, and that the search uses `--from` and your time zone. The zone's rules are trusted.
 
 ## What's checked on every run
 Each merge that the search picks is checked against the rules for merging before it's used.
