@@ -39,3 +39,46 @@ Each of these follows README.md or NOTES.md, but could hurt. The first three hav
    told to start on Friday at 19:30, with no free hour before then in which to set it.
 
 You asked for 5 and 6 in an earlier ticket, so they need no answer unless you've changed your mind.
+
+## 2027-01-08, a second review of the same code
+**No bug found.**
+
+### What was tried
+- 2,013 runs in 598 named time zones, around each clock change of 2027 and 2040, with `--from` in or
+  near the skipped or repeated hour. The printed ranges, suggested start, time to be there and end
+  all matched a separate model (not kept), letter for letter.
+- 2,000 Fahrenheit schedules of 9 to 60 steps, where the tests try every way only up to eight. An
+  exact search agreed on each refusal, and that the merges were the most alike. Each of the 403
+  advised tolerances worked, and was the least.
+- Each of the 1,829 tables from those, written back as a schedule of protected steps. It gave the
+  same numbers, warnings and times. So did shuffling the studio's lines and repeating its records and
+  free hours.
+- 20,000 copies of the examples with a typo or two, some of them invisible characters. None panicked,
+  and none that was refused printed numbers.
+- Starting the program and its C code through a link, from the PATH, from a folder with blanks and
+  accents in its name, with no environment, with standard input or error closed, on one core, 60 at
+  once, and with input that stalls for 35 seconds. All gave the same answer. Without main.foreign, or
+  renamed without it, the program says what's missing and exits with 2.
+
+### For the owner to decide
+The six above are still open. These four break no rule either, but could hurt.
+
+7. **"Most alike" can change the climb to the peak first.** With `steps=3`, take `rate=150,target=600`,
+   `rate=155,target=1100`, `rate=120,target=1160` and `rate=100,target=1222`. It keeps 150 and 155
+   apart, and merges 120 and 100 into 109, so the last ramp is 9% faster. Merging the first two would
+   change no rate by more than 2%. NOTES.md measures likeness in time, which favors short ramps, and
+   `protected` prevents it. Should the closest rates go first?
+8. **Free hours on a 12-hour clock are taken to run all night.** `free days=sat,from=9:00,to=5:00`,
+   meant as nine to five, is 20 hours. For `rate=60,target=1100,attended=end` it suggests Saturday
+   09:30, to be there on Sunday at 03:30. Should the output show the free hours as it read them?
+9. **A record that's beyond the kiln's limits is believed.** A kiln has `scale=C`, `max_temp=1260` and
+   `max_rate=300`, and records copied in Fahrenheit with no unit: `from=68,to=2012,rate=400` and
+   `from=2012,to=2232,rate=90`. `rate=200,target=1222,attended=end` gets no warning about its peak, and
+   you may leave at 06:31. With those records in Celsius it's 08:21. Should a record above `max_temp`
+   be refused?
+10. **A `--from` in the wrong year goes unremarked.** No date shows its year. Today, README.md's
+    example with `--from 2026-01-08T12:00` offers "Sun 11 Jan 07:00 to 12:15". This year the 11th is
+    a Monday, when you're out. Should a start that's in the past get a warning?
+
+One nuisance: `target=1222 , protected , attended` is refused with `unknown key "protected "`. A blank
+before a comma is allowed after a value, but not after a flag.
