@@ -1,16 +1,7 @@
 # Notes
 
 ## Open questions
-Rounding to the nearest multiple of `rate_step` would sometimes break rules 2, 3 and 4. The ticket
-doesn't mention them, so they're kept. Is each of these what you want?
-- **A protected step whose rate isn't a multiple** is refused, and not rounded (rule 2). That goes
-  for one that only holds, and for `rate=max`, too. Write a rate that the controller takes.
-- **A rate whose nearest multiple is above the kiln's limit** gets the multiple below (rule 3). With
-  `max_rate=308` and `rate_step=10`, `max` is keyed in as 300. If even `rate_step` is above the limit
-  for a step, the schedule is refused.
-- **A merged rate is still within the tolerance of each written rate once it's rounded** (rule 4). If
-  its nearest multiple isn't, it gets the one on its other side. If neither is, as for 90 and 110 at
-  10% with `rate_step=10`, those steps aren't merged: others are, or the schedule is refused.
+None.
 
 ## Rules that must always hold
 1. The kiln is taken to exactly the peak temperature that I wrote, and never above it.
@@ -36,6 +27,8 @@ doesn't mention them, so they're kept. Is each of these what you want?
   away, however short.
 - The tolerance doesn't limit the rounding of a rate that no merge has changed: that of a step on its
   own, or of merged ramps that were all written with one rate. So 14 may become 10, and so may 3.
+- A protected step whose rate isn't a multiple of `rate_step` is refused, even if it only holds or
+  has `rate=max`.
 - A rate that's halfway between two multiples of `rate_step` goes to the slower, heating or cooling.
 - A rate that's above the kiln's records, but within its stated limit, gets a warning and is kept.
 - A stray unit is any but the field's own. The other temperature scale is refused, never converted.

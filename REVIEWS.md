@@ -1,4 +1,6 @@
 # Reviews
+The owner has answered all of these. Points 1, 8 and 9 and the nuisance at the end became a ticket,
+and the others need no change.
 
 ## 2027-01-08, after `rate_step` was added
 **No bug found.**
