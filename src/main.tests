@@ -1310,6 +1310,154 @@ test "no rate is rounded to zero, or past the kiln's limit" with scenarios {
   with_files(schedule, studio, () => { expect paragraph(0) == expected })
 }
 
+test "a slow ramp is refused, and not rushed at the controller's slowest rate" with scenarios {
+  schedule = """
+    rate=100,target=800,hold=10
+    rate=max,target=516,hold=240
+    rate=3,target=427
+    """
+
+  studio = """
+    kiln scale=C,max_temp=1260,max_rate=300
+    controller steps=6,rate_step=10
+    managed from=20,to=850,rate=200
+    managed from=850,to=100,rate=300
+    free days=sat-sun,from=7:00,to=18:00
+    """
+
+  (options, tolerance) = each(("", 10), ("--tolerance 0", 0), ("--tolerance 100", 100))
+  with_files(schedule, studio, () => {
+    slowest = "the controller's slowest rate, 10°C/h, is more than {tolerance}% faster"
+    expect fit(options) == refused("line 3 has a rate of 3°C/h, and {slowest}")
+  })
+}
+
+test "a ramp is rounded down if its nearest multiple is too fast, but a hold isn't" with scenarios {
+  schedule = """
+    rate=108,target=790,hold=10,attended=end
+    rate=max,target=490,protected
+    rate=3,target=490,hold=240
+    rate=16,target=430
+    rate=27,target=400
+    rate=27,target=370
+    rate=14,target=350
+    rate=37,target=310
+    """
+
+  studio = """
+    kiln scale=C,max_temp=1260,max_rate=300
+    controller steps=7,rate_step=10
+    managed from=20,to=850,rate=200
+    managed from=850,to=100,rate=300
+    free days=sat-sun,from=7:00,to=18:00
+    """
+
+  stdout = """
+    Key in 7 steps:
+    Step  Rate °C/h  Target °C  Hold h:mm  Written on
+       1        110        790       0:10  line 1, rounded from 108
+       2        300        490       0:00  line 2, protected
+       3         10        490       4:00  line 3, rounded from 3
+       4         10        430       0:00  line 4, rounded from 16
+       5         20        370       0:00  lines 5-6, merged from rates 27, 27, rounded from 27
+       6         10        350       0:00  line 7, rounded from 14
+       7         40        310       0:00  line 8, rounded from 37
+
+    The kiln has managed all of these rates before.
+    The program runs for 24:10.
+
+    Start times that suit your free hours:
+      Sat 16 Jan 07:00 to 10:49
+      Sun 17 Jan 07:00 to 10:49
+
+    Suggested start: Sat 16 Jan 07:30
+      Be there for line 1, at its end: Sat 16 Jan 14:40
+      The program ends by Sun 17 Jan 07:40.
+
+    """
+
+  expect_report(schedule, studio, stdout, from: monday_morning)
+}
+
+test "rounding may speed a ramp up by exactly the tolerance" with scenarios {
+  schedule = """
+    rate=100,target=800,hold=10,attended
+    rate=max,target=500,hold=120
+    rate=8,target=480
+    rate=16,target=420
+    """
+
+  studio = """
+    kiln scale=C,max_temp=1260,max_rate=300
+    controller steps=6,rate_step=10
+    managed from=20,to=850,rate=200
+    managed from=850,to=100,rate=300
+    free days=sat-sun,from=7:00,to=18:00
+    """
+
+  stdout = """
+    Key in 4 steps:
+    Step  Rate °C/h  Target °C  Hold h:mm  Written on
+       1        100        800       0:10  line 1
+       2        300        500       2:00  line 2
+       3         10        480       0:00  line 3, rounded from 8
+       4         20        420       0:00  line 4, rounded from 16
+
+    The kiln has managed all of these rates before.
+    The program runs for 15:58.
+
+    Start times that suit your free hours:
+      Sat 16 Jan 07:00 to 10:02
+      Sun 17 Jan 07:00 to 10:02
+
+    Suggested start: Sat 16 Jan 07:30
+      Be there for line 1: Sat 16 Jan 07:30 to 15:28
+      The program ends by Sat 16 Jan 23:28.
+
+    """
+
+  with_files(schedule, studio, () => {
+    expect fit("--from {monday_morning} --tolerance 25") == CommandResult { exit_code: 0, stdout }
+  })
+}
+
+test "with no tolerance, a ramp is only ever rounded down" with scenarios {
+  schedule = """
+    rate=108,target=620,attended
+    rate=153,target=920
+    """
+
+  studio = """
+    kiln scale=C,max_temp=1260,max_rate=300
+    controller steps=6,rate_step=10
+    managed from=20,to=1000,rate=200
+    free days=sat-sun,from=7:00,to=18:00
+    """
+
+  stdout = """
+    Key in 2 steps:
+    Step  Rate °C/h  Target °C  Hold h:mm  Written on
+       1        100        620       0:00  line 1, rounded from 108
+       2        150        920       0:00  line 2, rounded from 153
+
+    The kiln has managed all of these rates before.
+    The program runs for 8:00.
+
+    Start times that suit your free hours:
+      Sat 16 Jan 07:00 to 12:00
+      Sun 17 Jan 07:00 to 12:00
+
+    Suggested start: Sat 16 Jan 07:30
+      Be there for line 1: Sat 16 Jan 07:30 to 13:30
+      The program ends by Sat 16 Jan 15:30.
+
+    """
+
+  with_files(schedule, studio, () => {
+    expect fit("--from {monday_morning} --tolerance 0") == CommandResult { exit_code: 0, stdout }
+  })
+}
+
 test "a firing that runs while the clocks change is started earlier or later" with scenarios {
   with_files(overnight, weekend_studio + "controller steps=8,delay_timer", () => {
     expect paragraph(2, "--from 2027-03-27T12:00").lines()[1] == "  Sat 27 Mar 22:00 to 23:30"
