@@ -99,6 +99,16 @@ pub fn Program.fit(
     }
   }
 
+  // No ramp is keyed in faster than it was written by more than the tolerance, however it got its
+  // rate.
+  claim if succeeds {
+    every segment in result.segments {
+      every step in segment.written {
+        step.target == step.from or segment.keyed.rate * 100 <= step.rate * (100 + tolerance)
+      }
+    }
+  }
+
   // Each segment's `from` is where the controller really is when it gets there.
   claim if succeeds {
     result.segments[0].keyed.from == kiln.room and are_connected(result.segments)
