@@ -21,12 +21,16 @@ None.
 10. Every rate that I'm told to key in is a multiple of `rate_step`, and is never zero. The warnings
     and all of the times go by those rates.
 11. With `rate_step=1`, or none, no rate is rounded and nothing is refused because of it.
+12. No ramp is keyed in faster than I wrote it by more than the tolerance, whether it's merged,
+    rounded or both.
 
 ## Other rules
 - The tolerance applies to each written rate that a merged step replaces. A hold is never merged
   away, however short.
-- The tolerance doesn't limit the rounding of a rate that no merge has changed: that of a step on its
-  own, or of merged ramps that were all written with one rate. So 14 may become 10, and so may 3.
+- Rounding may slow a ramp by more than the tolerance, if no merge has changed its rate. At 10% with
+  `rate_step=10`, 18 becomes 10, which takes 80% longer.
+- If a ramp is too slow for the controller, and is also protected or has a limit below `rate_step`,
+  that's the reason that's given, since no tolerance would help.
 - A protected step whose rate isn't a multiple of `rate_step` is refused, even if it only holds or
   has `rate=max`.
 - A rate that's halfway between two multiples of `rate_step` goes to the slower, heating or cooling.

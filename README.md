@@ -114,9 +114,12 @@ Rounding gives way to three things:
 - **Protection.** A protected step whose rate isn't a multiple is refused.
 - **The kiln's limit.** A rate that would be rounded past it is rounded down. A step whose limit is
   below `rate_step` is refused.
-- **The tolerance.** Ramps with different rates are merged only if some multiple is within the
-  tolerance of each and within the kiln's limit, and they get the nearest such one. The tolerance
-  doesn't limit the rounding of a step on its own, or of merged ramps that all have one rate.
+- **The tolerance.** No ramp, heating or cooling, is made faster than you wrote it by more than the
+  tolerance. If its nearest multiple is too fast, it gets the one below: at 10%, 16 becomes 10, and
+  37 becomes 40. If that would be zero, as for 3, the schedule is refused. Ramps with different rates
+  are merged only if some multiple is within the tolerance of each and within the kiln's limit, and
+  they get the nearest such one. The tolerance doesn't limit how far any other ramp is rounded down,
+  or the rounding of a step that only holds.
 
 ## What's proved
 For any schedule and studio, once they're read, if a program is made:
@@ -125,9 +128,10 @@ For any schedule and studio, once they're read, if a program is made:
 - It has no more steps than the controller, and no rate, target or hold beyond the stated limits.
 - Every written step is in it once, in order. Each hold keeps its length and its temperature, and
   each ramp keeps its direction.
+- No ramp is keyed in faster than you wrote it by more than the tolerance, whether it's merged,
+  rounded or both.
 - If ramps with different rates are merged, the rate that you key in is within the tolerance of each.
-  Any other ramp is only rounded, and the tolerance doesn't limit that: with `rate_step=10`, a rate
-  of 3 becomes 10.
+  Any other ramp is only rounded, which may slow it by more: with `rate_step=10`, 14 becomes 10.
 - Every rate is a multiple of `rate_step`, and above zero. It's the nearest to the written or merged
   rate that the rules above allow, and a tie goes to the slower. Rounding moves a rate by less than
   `rate_step`, so `rate_step=1` moves none.
@@ -138,7 +142,8 @@ For any schedule and studio, once they're read, if a program is made:
 For refusals:
 - A schedule is refused for a limit exactly when a step breaks one.
 - Otherwise, it's refused for a step's rate exactly when the step is protected and its rate isn't a
-  multiple of `rate_step`, or the kiln's limit for that step is below `rate_step`.
+  multiple of `rate_step`, or the kiln's limit for that step is below `rate_step`, or it's a ramp and
+  `rate_step` is faster than its rate by more than the tolerance.
 - A refusal prints no numbers.
 
 For the start times, if the kiln begins at room temperature:

@@ -18,7 +18,7 @@ import ./timing { Timeline }
 data Options {
   schedule: cli.File,
   studio: cli.File,         // the file that describes your kiln and your free hours
-  tolerance: Percent = 10,  // how far a merge may change a rate
+  tolerance: Percent = 10,  // how far a merge may change a rate, or rounding raise it
   from: zone.LocalTime?,    // the earliest start, as 2027-01-08T18:00, if not now
 }
 

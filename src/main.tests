@@ -188,6 +188,7 @@ fn expect_faithful(printed: Str, steps: [Written], slots: Int, tolerance: Int, r
       expect step.hold == 0 or step.target == row.target
       expect if own.size == 1 { unrounded == step.rate } else { not step.is_protected }
       expect not step.is_protected or row.rate == step.rate
+      expect not step.is_ramp or (row.rate - step.rate) * 100 <= step.rate * tolerance
       if step.is_ramp and is_changed_by_merge {
         expect (unrounded - step.rate).abs() * 100 <= step.rate * tolerance
         expect (row.rate - step.rate).abs() * 100 <= step.rate * tolerance
@@ -220,9 +221,15 @@ test "the table that's printed keeps the rules, read against the file" (
 
   with_files(schedule, studio, () => {
     var run = fit("--tolerance {first_tolerance}"), tolerance = first_tolerance
-    if steps.first_where(step => step.is_protected and step.rate % rate_step != 0) is some(step) {
+    unkeyable = steps.first_where(step => {
+      if step.is_protected { return step.rate % rate_step != 0 }
+      step.is_ramp and (rate_step - step.rate) * 100 > step.rate * first_tolerance
+    })
+
+    if unkeyable is some(step) {
+      words = if step.is_protected { "is protected, so its" } else { "has a" }
       expect run.exit_code == 1 and run.stdout == ""
-      expect run.stderr.contains("line {step.line} is protected, so its rate of {step.rate}°")
+      expect run.stderr.contains("line {step.line} {words} rate of {step.rate}°")
       return
     }
 
@@ -1284,7 +1291,7 @@ test "a rate_step of 1 rounds nothing" with scenarios {
 
 test "no rate is rounded to zero, or past the kiln's limit" with scenarios {
   schedule = """
-    rate=3,target=100
+    rate=3,target=20,hold=5
     rate=max,target=600
     rate=max,target=500
     rate=156,target=500,hold=10
@@ -1300,7 +1307,7 @@ test "no rate is rounded to zero, or past the kiln's limit" with scenarios {
   expected = """
     Key in 5 steps:
     Step  Rate °C/h  Target °C  Hold h:mm  Written on
-       1         10        100       0:00  line 1, rounded from 3
+       1         10         20       0:05  line 1, rounded from 3
        2        300        600       0:00  line 2, rounded from 308
        3        150        500       0:00  line 3, rounded from 157
        4        160        500       0:10  line 4, rounded from 156
@@ -1329,6 +1336,20 @@ test "a slow ramp is refused, and not rushed at the controller's slowest rate" w
   with_files(schedule, studio, () => {
     slowest = "the controller's slowest rate, 10°C/h, is more than {tolerance}% faster"
     expect fit(options) == refused("line 3 has a rate of 3°C/h, and {slowest}")
+  })
+}
+
+test "a slow ramp is refused even if it could be merged with others" with scenarios {
+  schedule = each(
+    "rate=10,target=20\nrate=9,target=100",
+    "rate=10,target=50\nrate=9,target=100",
+    "rate=10,target=50\nrate=9,target=100\nrate=9,target=150\nrate=10,target=150,hold=5",
+  )
+
+  with_files(schedule, in_steps_of(10).replace("steps=3", "steps=1"), () => {
+    slowest = "the controller's slowest rate, 10°C/h, is more than 11% faster"
+    expect fit("--tolerance 11") == refused("line 2 has a rate of 9°C/h, and {slowest}")
+    expect read_row(paragraph(0, "--tolerance 12").lines()[2]).rate == 10
   })
 }
 

@@ -96,13 +96,14 @@ fn Run.allowed_rates(self, tolerance: Percent) -> (Int, Int) {
   (max(lowest, @slowest), min(highest, @fastest))
 }
 
-// The lowest and highest that the run's rate may be once it's rounded. If its ramps share one rate,
-// merging changes nothing, so it's rounded as each of them would be alone.
+// The lowest and highest that the run's rate may be once it's rounded. A run with no ramp never
+// uses its rate. If its ramps share one rate, merging changes nothing, so it's rounded as each of
+// them would be alone: the tolerance only limits how much faster it gets.
 fn Run.rounding_range(self, limits: MergeLimits) -> (Int, Int) {
   limit = limits.kiln.rate_limit(@from, @target)
-  if @slowest == @fastest { return (1, limit) }
+  if @from == @target { return (1, limit) }
   (lowest, highest) = @tolerated_rates(limits.tolerance)
-  (max(lowest, 1), min(highest, limit))
+  (if @slowest == @fastest { 1 } else { max(lowest, 1) }, min(highest, limit))
 }
 
 // How much a merge would bend the schedule: the time between firing the whole ramp at its slowest
@@ -146,6 +147,9 @@ pub spec fn may_round_to(merged: Step, rate: Int, steps: [Step], limits: MergeLi
   rate % limits.rate_step == 0
     and 0 < rate <= (if merged.target >= merged.from { kiln.max_rate } else { kiln.max_cooling })
     and (ramps_are_within(steps, merged.rate, 0) or ramps_are_within(steps, rate, limits.tolerance))
+    and every step in steps {
+      step.target == step.from or rate * 100 <= step.rate * (100 + limits.tolerance)
+    }
 }
 
 pub spec fn ramps_are_within(steps: [Step], rate: Int, tolerance: Int) -> Bool {

@@ -46,7 +46,11 @@ test "it may be rounded past all of the written rates" {
   expect merged("rate=146,target=500 rate=148,target=900", rate_step: 10) == (150, 900, 0)
 }
 
-test "ramps with one rate are rounded as each would be alone, whatever the tolerance" {
+test "ramps with one rate are rounded as each would be alone, however far down" {
+  expect merged("rate=16,target=500 rate=16,target=900", 24, rate_step: 10) == (10, 900, 0)
+  expect merged("rate=16,target=500 rate=16,target=900", 25, rate_step: 10) == (20, 900, 0)
+  expect merged("rate=99,target=20 rate=16,target=900", 24, rate_step: 10) == (10, 900, 0)
+  expect merged("rate=16,target=20,hold=5 rate=16,target=20", 0, rate_step: 10) == (20, 20, 5)
   expect merged("rate=14,target=500 rate=14,target=900", 0, rate_step: 10) == (10, 900, 0)
   expect merged("rate=14,target=500 rate=99,target=500,hold=5", 0, rate_step: 10) == (10, 500, 5)
 }

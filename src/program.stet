@@ -51,11 +51,11 @@ pub fn Program.fit(
   // Otherwise, it's refused for `rate_step` exactly when there's a step that no rate will do for.
   claim if every step in schedule.steps { is_within_limits(step, kiln, controller) } {
     (fails Refusal.no_rate(_, _))
-      == any step in schedule.steps { not can_be_keyed(step, kiln, controller) }
+      == any step in schedule.steps { not can_be_keyed(step, kiln, controller, tolerance) }
   }
 
   claim if fails Refusal.no_rate(step, _) {
-    schedule.steps.has(step) and not can_be_keyed(step, kiln, controller)
+    schedule.steps.has(step) and not can_be_keyed(step, kiln, controller, tolerance)
   }
 
   // Every written step is there once, in order, and is changed no more than a merge may.
@@ -144,7 +144,7 @@ pub fn Program.fit(
   }
 
   for step in steps {
-    if limits.rate_problem(step, kiln, controller) is some(problem) {
+    if limits.rate_problem(step, kiln, controller, tolerance) is some(problem) {
       fail Refusal.no_rate(step, problem)
     }
   }
@@ -187,7 +187,7 @@ pub fn Program.fit(
 fn Segment.of(written: [Step], kiln: Kiln, controller: Controller, tolerance: Percent) -> Segment {
   proved require follow_each_other(written)
   proved require every step in written { is_within_limits(step, kiln, controller) }
-  proved require every step in written { can_be_keyed(step, kiln, controller) }
+  proved require every step in written { can_be_keyed(step, kiln, controller, tolerance) }
   claim result.written == written and stands_for(result.unrounded(), written, tolerance)
   claim is_within_limits(result.keyed, kiln, controller)
   claim rounds_to(

@@ -34,6 +34,7 @@ table DrawnRateStep | size: Int {
   e                 | 25
   f                 | 45
   g                 | 60
+  h                 | 100
 }
 
 // Rounding often runs into these limits, and into only one of them.
@@ -74,6 +75,7 @@ fn model_keyable(steps: [Step], tolerance: Int, rate_step: Int) -> List<Int> {
   is_one_rate = written_rates.min() == written_rates.max()
   List.filled_by(limit / rate_step, at => (at + 1) * rate_step).filter(rate => {
     if steps[0].is_protected { return rate == steps[0].rate }
+    if written_rates.any(slow => (rate - slow) * 100 > slow * tolerance) { return false }
     is_one_rate or model_allows(steps, rate, tolerance)
   })
 }
@@ -104,8 +106,10 @@ test "a schedule is refused only if no merging would fit it" (
   tolerance: Percent = each(0, 10, 25)
   controller = Controller { steps: slots, max_hold: 100, rate_step }
   program = Program.fit(schedule, tight_kiln, controller, tolerance) catch refusal {
-    if refusal is :no_rate(step, :protected) {
-      expect step.is_protected and model_keyable([step], tolerance, rate_step).is_empty()
+    if refusal is :no_rate(step, problem) {
+      expect problem == if step.is_protected { RateProblem.protected } else { :too_slow }
+      expect model_keyable([step], tolerance, rate_step).is_empty()
+      expect not model_fits(schedule.steps, drawn.size, tolerance, rate_step)
       return
     }
 
@@ -138,9 +142,12 @@ test "a refusal advises the least tolerance that would do" (
   rate_step = each(1, coarse.size)
   schedule = schedule_of(drawn)
   controller = Controller { steps: slots, max_hold: 100, rate_step }
-  _ = Program.fit(schedule, tight_kiln, controller, each(0, 10)) catch refusal {
-    if refusal is :no_rate(_, _) {
-      expect not model_fits(schedule.steps, drawn.size, 100, rate_step)
+  tolerance: Percent = each(0, 10)
+  _ = Program.fit(schedule, tight_kiln, controller, tolerance) catch refusal {
+    if refusal is :no_rate(_, problem) {
+      // Only a ramp that's too slow can be helped by more tolerance.
+      most = if problem is :too_slow { tolerance } else { 100 }
+      expect not model_fits(schedule.steps, drawn.size, most, rate_step)
       return
     }
 

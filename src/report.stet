@@ -183,23 +183,27 @@ pub fn why_no_start(no_start: NoStart, timeline: Timeline, studio: Studio) -> Te
 pub fn reason(refusal: Refusal, studio: Studio, tolerance: Percent) -> Text {
   match refusal {
     :beyond_limit(step, limit) => "line {step.line} {excess(step, limit, studio)}"
-    :no_rate(step, problem) => "line {step.line} {why_no_rate(step, problem, studio)}"
+    :no_rate(step, problem) => "line {step.line} {why_no_rate(step, problem, studio, tolerance)}"
     :too_many_steps(shortfall) => why_too_long(shortfall, studio, tolerance)
   }
 }
 
-fn why_no_rate(step: Step, problem: RateProblem, studio: Studio) -> Text {
+fn why_no_rate(step: Step, problem: RateProblem, studio: Studio, tolerance: Percent) -> Text {
   kiln = studio.kiln
-  need = match problem {
+  rate = kiln.scale.per_hour(step.rate)
+  rate_step = kiln.scale.per_hour(studio.controller.rate_step)
+  multiples = "the controller only takes multiples of {rate_step}"
+  match problem {
     :all_too_fast => {
       limit = kiln.scale.per_hour(kiln.rate_limit(step.from, step.target))
-      "has to keep to the kiln's limit of {limit}"
+      "has to keep to the kiln's limit of {limit}, and {multiples}"
     }
-    :protected => "is protected, so its rate of {kiln.scale.per_hour(step.rate)} can't be rounded"
+    :protected => "is protected, so its rate of {rate} can't be rounded, and {multiples}"
+    :too_slow => {
+      slowest = "the controller's slowest rate, {rate_step}"
+      "has a rate of {rate}, and {slowest}, is more than {tolerance}% faster"
+    }
   }
-
-  rate_step = kiln.scale.per_hour(studio.controller.rate_step)
-  "{need}, and the controller only takes multiples of {rate_step}"
 }
 
 fn why_too_long(shortfall: Shortfall, studio: Studio, tolerance: Percent) -> Text {
