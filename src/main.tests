@@ -1524,6 +1524,25 @@ test "bad input is reported with its file and line" with scenarios {
   })
 }
 
+test "a record above the kiln's limit is refused, and not believed" with scenarios {
+  schedule = """
+    rate=200,target=1222,attended=end
+    """
+
+  studio = """
+    kiln scale=C,max_temp=1260,max_rate=300
+    controller steps=6
+    managed from=68,to=2012,rate=400
+    managed from=2012,to=2232,rate=90
+    free days=sat-sun,from=7:00,to=18:00
+    """
+
+  with_files(schedule, studio, () => {
+    stderr = "kilnfit: studio:3: to=2012 is above the kiln's limit of 1260°C\n"
+    expect fit() == CommandResult { exit_code: 2, stderr }
+  })
+}
+
 test "a step that follows a comment after an unusual line break isn't dropped" with scenarios {
   with_files("rate=100,target=600 # dry\u{2028}rate=60,target=1222,protected", scene: () => {
     problem = "there's an unusual line break, U+2028 (use an ordinary one, or delete it)"
