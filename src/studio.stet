@@ -5,7 +5,18 @@ import ./free_hours { FreeHours }
 import ./history { History, Record }
 import ./kiln { Controller, Kiln }
 
-pub data Studio { kiln: Kiln, controller: Controller, history: History, free_hours: FreeHours }
+pub type Studio {
+  pub readonly kiln: Kiln,
+  pub readonly controller: Controller,
+  pub readonly history: History,
+  pub readonly free_hours: FreeHours,
+}
+  // No record says anything of a temperature that the kiln can't reach.
+  claim every degree: Int {
+    if degree >= @kiln.max_temp {
+      @history.slowest(degree, true) is none and @history.slowest(degree, false) is none
+    }
+  }
 
 type Topic = kiln | controller | managed | free
 data Entry { topic: Topic, settings: Line }
