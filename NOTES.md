@@ -23,6 +23,7 @@ None.
 11. With `rate_step=1`, or none, no rate is rounded and nothing is refused because of it.
 12. No ramp is keyed in faster than I wrote it by more than the tolerance, whether it's merged,
     rounded or both.
+13. No times are worked out from a record above `max_temp`.
 
 ## Other rules
 - The tolerance applies to each written rate that a merged step replaces. A hold is never merged

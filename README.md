@@ -82,6 +82,10 @@ See [examples/studio.txt](examples/studio.txt). The keys in brackets are optiona
 | `managed`, for each record | `from`, `to` and `rate`: what the kiln has done before, heating or cooling |
 | `free`, for each free time | `days` (`sat` or `mon-fri`), and `from` and `to` (`18:00`), which may pass midnight |
 
+A record whose `from` or `to` is above `max_temp` is refused, though its rate may be above
+`max_rate`. A record in the wrong scale isn't noticed if it's within the limit, unless you write its
+unit, as in `to=1100F`.
+
 Without a delay timer, only starts at which you're home are offered. A timer is taken to allow any
 delay, and setting it is up to you: nothing checks that you're home beforehand.
 
@@ -147,6 +151,7 @@ For refusals:
 - A refusal prints no numbers.
 
 For the start times, if the kiln begins at room temperature:
+- No record that they go by is above `max_temp`.
 - Each degree of a ramp is compared with the slowest of the records that cover it in that direction.
   If none does, it's compared with the rate that counts at the nearest recorded degree behind it.
 - Every attended step or part gets a stage, in the order written. The stage begins when the keyed
@@ -173,6 +178,7 @@ Each merge that the search picks is checked against the rules for merging before
 - Reading the files and `--from`, including the C code and the `free` lines. Keys are compared with
   a plain split, short spellings of numbers and units with the table above, and the ends of comments
   with Unicode's line breaks. Reading the parts after `attended=` is tested by examples.
+- That a record above `max_temp` is refused with its place, and one within it is kept.
 - That the records never change the numbers to key in. The fitting isn't given them, and generated
   schedules are run with and without them.
 - That what you attend never changes the numbers, the warnings or the length. Generated schedules are

@@ -1,17 +1,30 @@
 // The rates that the kiln has managed in past firings.
-import ./fields { Fields, Line }
+import ./fields { BadValue, Fields, Line }
+import ./kiln { Kiln }
 import ./schedule { Step }
-import ./units { Rate, Scale, Temperature, max_number }
+import ./units { Rate, Temperature, max_number }
 
 // The kiln went from one temperature to the other at this rate.
 pub data Record { from: Temperature, to: Temperature, rate: Rate }
 
-pub fn Record.parse(line: Line, scale: Scale) -> Record {
+pub fn Record.parse(line: Line, kiln: Kiln) -> Record {
+  claim if succeeds { result.from <= kiln.max_temp and result.to <= kiln.max_temp }
+
   settings = Fields.parse(line, ["from", "to", "rate"])
-  from = settings.required("from", text => scale.parse_temperature(text))
-  to = settings.required("to", text => scale.parse_temperature(text))
+  from = settings.required("from", text => parse_reached(text, kiln))
+  to = settings.required("to", text => parse_reached(text, kiln))
   if from == to { fail settings.mistake("from and to should differ") }
-  Record { from, to, rate: settings.required("rate", text => scale.parse_rate(text)) }
+  Record { from, to, rate: settings.required("rate", text => kiln.scale.parse_rate(text)) }
+}
+
+// Reads a temperature that the kiln is said to have reached.
+fn parse_reached(text: Str, kiln: Kiln) -> Temperature {
+  temperature = kiln.scale.parse_temperature(text)
+  if temperature > kiln.max_temp {
+    fail BadValue { problem: "is above the kiln's limit of {kiln.scale.degrees(kiln.max_temp)}" }
+  }
+
+  temperature
 }
 
 // For each degree, the slowest rate between it and the next one up. The same rates are kept again

@@ -24,12 +24,16 @@ data Entry { topic: Topic, settings: Line }
 pub fn Studio.parse(file: Str) -> Studio {
   entries = fields.content_lines(file).map(line => parse_entry(line))
   kiln = Kiln.parse(only_line(entries, :kiln))
-  Studio {
-    kiln,
-    controller: Controller.parse(only_line(entries, :controller), kiln.scale),
-    history: History.of(lines_about(entries, :managed).map(line => Record.parse(line, kiln.scale))),
-    free_hours: FreeHours.parse(lines_about(entries, :free)),
+  controller = Controller.parse(only_line(entries, :controller), kiln.scale)
+  var records = List<Record>()
+  for line in lines_about(entries, :managed) {
+    invariant every record in records { max(record.from, record.to) <= kiln.max_temp }
+
+    records.push(Record.parse(line, kiln))
   }
+
+  free_hours = FreeHours.parse(lines_about(entries, :free))
+  Studio { kiln, controller, history: History.of(records), free_hours }
 }
 
 const blank = ascii_set(" \t")

@@ -32,6 +32,22 @@ test "a record has to cover some temperatures" {
     == (3, "from and to should differ")
 }
 
+test "a record may reach max_temp but not pass it, wherever the kiln line stands" {
+  (scale, limit) = each(("C", 1260), ("F", 2300))
+  kiln = "kiln scale={scale},max_temp={limit},max_rate=300"
+  (above, below) = each((kiln, Text("")), (Text(""), kiln))
+  (key, other) = each(("from", "to"), ("to", "from"))
+  (value, is_refused) = each((limit, false), (limit + 1, true), (9999, true))
+
+  // The record's rate is above max_rate, which is allowed.
+  file = "{above}\ncontroller steps=8\nmanaged {key}={value},{other}=600,rate=400\n{below}"
+  if is_refused {
+    expect complaint(file) == (3, "{key}={value} is above the kiln's limit of {limit}°{scale}")
+  } else {
+    expect Studio.parse(file) succeeds
+  }
+}
+
 test "rate_step is written as a rate, and is 1 if it's left out" {
   (key, rate_step) = each(("", 1), (",rate_step=10", 10), (",rate_step=25C/h", 25))
   expect Studio.parse(kiln_line + "controller steps=8{key}").controller.rate_step == rate_step
