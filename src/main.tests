@@ -1543,6 +1543,65 @@ test "a record above the kiln's limit is refused, and not believed" with scenari
   })
 }
 
+test "nine to five is refused, and not taken to run all night" with scenarios {
+  schedule = """
+    rate=60,target=1100,attended=end
+    """
+
+  studio = """
+    kiln scale=C,max_temp=1260,max_rate=300
+    controller steps=6
+    free days=sat,from=9:00,to=5:00
+    """
+
+  with_files(schedule, studio, () => {
+    problem = "to is earlier than from, and both could be on a 12-hour clock"
+    advice = "use the 24-hour clock, or two lines if you do mean overnight"
+    stderr = "kilnfit: studio:3: {problem} ({advice})\n"
+    expect fit() == CommandResult { exit_code: 2, stderr }
+  })
+}
+
+test "other hours may pass midnight, and a record may reach the limit or pass max_rate"
+    with scenarios {
+  schedule = """
+    rate=200,target=1220,attended=620-end
+    """
+
+  studio = """
+    kiln scale=C,max_temp=1260,max_rate=300
+    controller steps=6
+    managed from=20,to=1120,rate=400
+    managed from=1120,to=1260,rate=50
+    free days=tue,from=13:00,to=1:00
+    free days=thu,from=9:00,to=0:30
+    free days=sat,from=9:00,to=24:00
+    free days=sun,from=0:00,to=5:00
+    """
+
+  stdout = """
+    Key in 1 step:
+    Step  Rate °C/h  Target °C  Hold h:mm  Written on
+       1        200       1220       0:00  line 1
+
+    Compared with past firings:
+      Step 1 asks for 200°C/h. From 1120 to 1220°C the kiln has been as slow as 50°C/h.
+    The program runs for 6:00, or up to 7:30 if the kiln falls behind.
+
+    Start times that suit your free hours:
+      Tue 12 Jan 13:00 to 17:30
+      Thu 14 Jan 09:00 to 17:00
+      Sat 16 Jan 09:00 to 21:30
+
+    Suggested start: Tue 12 Jan 13:30
+      Be there for line 1, from 620°C to its end: Tue 12 Jan 16:30 to 21:00
+      The program ends by Tue 12 Jan 21:00.
+
+    """
+
+  expect_report(schedule, studio, stdout, from: monday_morning)
+}
+
 test "a step that follows a comment after an unusual line break isn't dropped" with scenarios {
   with_files("rate=100,target=600 # dry\u{2028}rate=60,target=1222,protected", scene: () => {
     problem = "there's an unusual line break, U+2028 (use an ordinary one, or delete it)"
