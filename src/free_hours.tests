@@ -49,6 +49,41 @@ test "hours that can't be read are refused" {
   expect hours(line) fails Mistake { line: some(1), .. }
 }
 
+// The first and the last minute of every hour, and how each is written.
+fn clock_times(digits: Size) -> List<(Int, Text)> {
+  List.filled_by(48, at => {
+    (hour, minute) = (at / 2, at % 2 * 59)
+    (hour * 60 + minute, "{hour.zero_pad(digits)}:{minute.zero_pad(2)}")
+  })
+}
+
+fn could_be_on_a_12_hour_clock(text: Str) -> Bool {
+  text.cut(':').0.to_int() is some(hour) and 1 <= hour <= 12
+}
+
+test "hours pass midnight only if they can't be on a 12-hour clock, and no others are refused" {
+  (starts, ends) = (clock_times(each(1, 2)), clock_times(each(1, 2)))
+  var misread = List<Text>()
+  for (from, from_text) in starts {
+    for (to, to_text) in ends {
+      if from == to { continue }
+      line = "days=mon,from={from_text},to={to_text}"
+      found: List<Run>? = hours(line).weekly_runs() catch _ { none }
+      expected: List<Run>? = if from < to {
+        [Run { since: from, until: to }]
+      } else if could_be_on_a_12_hour_clock(from_text) and could_be_on_a_12_hour_clock(to_text) {
+        none
+      } else {
+        [Run { since: from, until: 24 * 60 + to }]
+      }
+
+      if found != expected { misread.push(line) }
+    }
+  }
+
+  expect (misread.size, misread.first()) == (0, none)
+}
+
 type HalfHour = Int where 0 <= it < 48
 data Window { day: Weekday, from: HalfHour, to: HalfHour }
 
