@@ -23,7 +23,8 @@ None.
 11. With `rate_step=1`, or none, no rate is rounded and nothing is refused because of it.
 12. No ramp is keyed in faster than I wrote it by more than the tolerance, whether it's merged,
     rounded or both.
-13. No times are worked out from a record above `max_temp`.
+13. No times are worked out from a record above `max_temp`, or from a `free` line whose `to` is
+    earlier than its `from` with both from 1:00 to 12:59.
 
 ## Other rules
 - The tolerance applies to each written rate that a merged step replaces. A hold is never merged

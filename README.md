@@ -82,6 +82,12 @@ See [examples/studio.txt](examples/studio.txt). The keys in brackets are optiona
 | `managed`, for each record | `from`, `to` and `rate`: what the kiln has done before, heating or cooling |
 | `free`, for each free time | `days` (`sat` or `mon-fri`), and `from` and `to` (`18:00`), which may pass midnight |
 
+Free hours are on the 24-hour clock, so 6:00 to 11:00 always means the morning. A `free` line is
+refused if `to` is earlier than `from` and both are from 1:00 to 12:59, with or without a leading
+zero. For nine to five, write `from=9:00,to=17:00`. If you do mean overnight, write two lines: one up
+to 24:00, and one from 0:00 on the next day. Other hours may pass midnight, such as 13:00 to 1:00 or
+9:00 to 0:30.
+
 A record whose `from` or `to` is above `max_temp` is refused, though its rate may be above
 `max_rate`. A record in the wrong scale isn't noticed if it's within the limit, unless you write its
 unit, as in `to=1100F`.
@@ -178,6 +184,8 @@ Each merge that the search picks is checked against the rules for merging before
 - Reading the files and `--from`, including the C code and the `free` lines. Keys are compared with
   a plain split, short spellings of numbers and units with the table above, and the ends of comments
   with Unicode's line breaks. Reading the parts after `attended=` is tested by examples.
+- Which free hours are refused as being on a 12-hour clock. The first and last minute of every hour
+  are tried, as `from` and as `to`.
 - That a record above `max_temp` is refused with its place, and one within it is kept.
 - That the records never change the numbers to key in. The fitting isn't given them, and generated
   schedules are run with and without them.

@@ -26,6 +26,12 @@ pub fn FreeHours.parse(lines: [Line]) -> FreeHours {
       fail settings.mistake("from and to should differ (all day is 0:00 to 24:00)")
     }
 
+    if to < from and is_on_12_hour_clock(from) and is_on_12_hour_clock(to) {
+      problem = "to is earlier than from, and both could be on a 12-hour clock"
+      advice = "use the 24-hour clock, or two lines if you do mean overnight"
+      fail settings.mistake("{problem} ({advice})")
+    }
+
     end = if to > from { to } else { to + minutes_per_day }
     for day in days {
       for minute in from..end {
@@ -36,6 +42,9 @@ pub fn FreeHours.parse(lines: [Line]) -> FreeHours {
 
   FreeHours { is_free }
 }
+
+// From 1:00 to 12:59.
+fn is_on_12_hour_clock(minute: ClockMinute) -> Bool { 1 <= minute / 60 <= 12 }
 
 // Reads `sat`, or a range such as `fri-mon`. Monday is 0.
 fn parse_days(text: Str) -> List<Int> {

@@ -1,4 +1,5 @@
 import ./fields { Mistake }
+import ./samples { free_settings }
 
 // The clocks go forward at 01:00 on 28 March 2027, and back at 02:00 on 31 October.
 fn london() -> Zone {
@@ -87,8 +88,6 @@ test "hours pass midnight only if they can't be on a 12-hour clock, and no other
 type HalfHour = Int where 0 <= it < 48
 data Window { day: Weekday, from: HalfHour, to: HalfHour }
 
-fn clock(half_hour: HalfHour) -> Text { "{half_hour / 2}:{(half_hour % 2 * 30).zero_pad(2)}" }
-
 fn Window.covers(self, wall: zone.LocalTime) -> Bool {
   now = Int(wall.time.hour) * 2 + Int(wall.time.minute) / 30
   is_today = wall.date.weekday() == Int(@day) + 1
@@ -102,9 +101,9 @@ fn Window.covers(self, wall: zone.LocalTime) -> Bool {
 
 test "a time is in a span exactly when the wall clock shows a free hour" (drawn: List<Window>) {
   windows = drawn.filter(window => window.from != window.to)
-  lines = windows.map(w => "days={w.day.name},from={clock(w.from)},to={clock(w.to)}").join("\n")
+  lines = windows.flat_map(w => free_settings(Int(w.day), Int(w.day), 30 * w.from, 30 * w.to))
   (from, local) = (utc(each("03-24T10:00", "10-27T10:00")), london())
-  found = hours(lines).during(Span { from, to: from + week }, local)
+  found = hours(lines.join("\n")).during(Span { from, to: from + week }, local)
   for at in 1..found.size { expect found[at - 1].to < found[at].from }
   for half_hours in 0..7 * 48 {
     moment = from + 30m * half_hours + 15m

@@ -1,7 +1,7 @@
 import ./kiln { Controller }
 import ./parts { Part }
 import ./program { Program }
-import ./samples { FewParts, attended_key, written }
+import ./samples { FewParts, attended_key, free_settings, written }
 import ./schedule { Step }
 
 fn at(minute: Int) -> Moment { Moment.epoch() + 1m * minute }
@@ -95,10 +95,11 @@ fn studio_of(records: [DrawnRecord], windows: [Window], has_delay_timer: Bool) -
     file.add("managed from={from},to={to},rate={record.rate.rate}\n")
   }
 
-  names = ["mon", "tue", "wed", "thu", "fri", "sat", "sun"]
   for window in windows {
-    days = "{names[window.first_day]}-{names[(window.first_day + window.more_days) % 7]}"
-    file.add("free days={days},from={window.from}:20,to={(window.from + window.hours) % 24}:20\n")
+    (from, to) = (window.from * 60 + 20, (window.from + window.hours) % 24 * 60 + 20)
+    for settings in free_settings(window.first_day, window.first_day + window.more_days, from, to) {
+      file.add("free {settings}\n")
+    }
   }
 
   Studio.parse(file)
