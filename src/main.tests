@@ -1602,6 +1602,41 @@ test "other hours may pass midnight, and a record may reach the limit or pass ma
   expect_report(schedule, studio, stdout, from: monday_morning)
 }
 
+test "blanks after a key are ignored, in both files" with scenarios {
+  schedule = """
+    rate = 100 , target=620
+    rate = 60 , target=1220 , hold=10 , protected , attended\t= end
+    """
+
+  studio = """
+    kiln scale=C , max_temp=1260 , max_rate = 300
+    controller delay_timer , steps=6
+    managed from=20 , to=1260 , rate = 100
+    free days=sat-sun , from=7:00 , to=18:00
+    """
+
+  stdout = """
+    Key in 2 steps:
+    Step  Rate °C/h  Target °C  Hold h:mm  Written on
+       1        100        620       0:00  line 1
+       2         60       1220       0:10  line 2, protected
+
+    The kiln has managed all of these rates before.
+    The program runs for 16:10.
+
+    Start times that suit your free hours:
+      Fri 15 Jan 14:50 to Sat 16 Jan 01:49
+      Sat 16 Jan 14:50 to Sun 17 Jan 01:49
+
+    Suggested start: Fri 15 Jan 15:20
+      Be there for line 2, at its end: Sat 16 Jan 07:30
+      The program ends by Sat 16 Jan 07:30.
+
+    """
+
+  expect_report(schedule, studio, stdout, from: monday_morning)
+}
+
 test "a step that follows a comment after an unusual line break isn't dropped" with scenarios {
   with_files("rate=100,target=600 # dry\u{2028}rate=60,target=1222,protected", scene: () => {
     problem = "there's an unusual line break, U+2028 (use an ordinary one, or delete it)"
