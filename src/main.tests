@@ -1637,6 +1637,57 @@ test "blanks after a key are ignored, in both files" with scenarios {
   expect_report(schedule, studio, stdout, from: monday_morning)
 }
 
+table Blanks | text: Str {
+  no_blank   | ""
+  space      | " "
+  tab        | "\t"
+  several    | " \t  "
+}
+
+type SomeBlanks = List<Blanks> where 1 <= it.size <= 9
+
+// Puts each of the blanks in turn where the file has a `~`.
+fn with_blanks(file: Str, blanks: [Blanks]) -> Text {
+  var text = ""
+  for at, piece in file.split('~').list() {
+    if at > 0 { text.add(blanks[at % blanks.size].text) }
+    text.add(piece)
+  }
+
+  text
+}
+
+test "blanks around a key never change the answer" (blanks: SomeBlanks) with scenarios {
+  studio = """
+    kiln ~scale~=C,~max_temp~=1260,~max_rate~=300,~max_cooling~=150,~room~=15
+    controller ~steps~=2,~delay_timer~,~max_hold~=2h,~rate_step~=10
+    managed ~from~=20,~to~=1260,~rate~=90
+    free ~days~=sat-sun,~from~=7:00,~to~=18:00
+    """
+
+  (last_step, exit_code) = each(
+    ("~protected~,~rate~=60,~target~=700,~attended~,~hold~=10", 0),
+    ("~rate~=60,~target~=700,~attended~=end,~protected~# the peak", 0),
+    ("~rate~=55,~target~=700,~protected~,~", 1),
+    ("~rate~=60,~target~=700,~protect~,~attended~", 2),
+    ("~rate~=60,~tar get~=700", 2),
+    ("~rate~=60,~target~=700,~protected\tattended~", 2),
+    ("~rate~=60,~target~=700,~rate~=60", 2),
+    ("~rate~=60,~target~=700,~protected~=no", 2),
+    ("~rate~,~target~=700", 2),
+    ("~rate~=60,~,~target~=700", 2),
+  )
+
+  schedule = "~rate~=104,~target~=600\n{last_step}"
+  with_files(schedule.replace("~", ""), studio.replace("~", ""), () => {
+    without = fit("--from {monday_morning}")
+    expect without.exit_code == exit_code
+    scenarios.write_file("glaze", with_blanks(schedule, blanks))
+    scenarios.write_file("studio", with_blanks(studio, blanks))
+    expect fit("--from {monday_morning}") == without
+  })
+}
+
 test "a step that follows a comment after an unusual line break isn't dropped" with scenarios {
   with_files("rate=100,target=600 # dry\u{2028}rate=60,target=1222,protected", scene: () => {
     problem = "there's an unusual line break, U+2028 (use an ordinary one, or delete it)"
