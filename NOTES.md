@@ -25,6 +25,7 @@ None.
     rounded or both.
 13. No times are worked out from a record above `max_temp`, or from a `free` line whose `to` is
     earlier than its `from` with both from 1:00 to 12:59.
+14. Blanks around a key never change the answer.
 
 ## Other rules
 - The tolerance applies to each written rate that a merged step replaces. A hold is never merged
@@ -44,7 +45,8 @@ None.
   rounding would bring it within. So is a target below room temperature.
 - A line may end with LF, CR LF or CR. Unicode's other line breaks are refused, even in a comment,
   except for a form feed at either end of a line.
-- A key that's given twice is refused, and so is a value on a flag, as in `protected=no`.
+- A key that's given twice is refused. So are a blank inside a key, and a value on a flag, as in
+  `protected=no`.
 - A merged ramp takes about as long as the written ones did: of the whole rates that the tolerance
   allows, it gets the one nearest their average. That's the rate that is then rounded.
 - "Most alike" means the least time, over all merges, between firing each merged ramp at its slowest

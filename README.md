@@ -50,7 +50,8 @@ Each line is a step, such as `rate=60,target=1222,hold=10m,protected,attended`. 
 | `protected` | Never merge or change this step |
 | `attended` | You want to be there for all of its ramp and its hold, or just for the parts that you name |
 
-Numbers are whole, and have up to four digits. Any other key or unit is refused.
+Numbers are whole, and have up to four digits. Any other key or unit is refused. Spaces and tabs
+around a key are ignored, here and in the studio file.
 
 ## Attending parts of a step
 Give `attended` one or more parts, joined by `+`, as in `attended=600+1180-end`.
@@ -184,6 +185,7 @@ Each merge that the search picks is checked against the rules for merging before
 - Reading the files and `--from`, including the C code and the `free` lines. Keys are compared with
   a plain split, short spellings of numbers and units with the table above, and the ends of comments
   with Unicode's line breaks. Reading the parts after `attended=` is tested by examples.
+- That blanks around a key never change the answer. Drawn ones are put around every key of both files.
 - Which free hours are refused as being on a 12-hour clock. The first and last minute of every hour
   are tried, as `from` and as `to`.
 - That a record above `max_temp` is refused with its place, and one within it is kept.

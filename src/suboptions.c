@@ -4,6 +4,16 @@
 #include <string.h>
 #include "stet.h"
 
+static const char blanks[] = " \t";
+
+// getsubopt would take blanks after a key for a part of it, so this moves the key up over them.
+// Returns where the suboption now starts.
+static char *close_up_key(char *suboption) {
+  size_t end = strcspn(suboption, ",="), size = end;
+  while (size > 0 && strchr(blanks, suboption[size - 1])) size--;
+  return memmove(suboption + end - size, suboption, size);
+}
+
 static StetOutcome suboptions_split(Text line, TextList keys, StetOutcome ok(SuboptionList result)) {
   // getsubopt wants a null pointer after the last key, which the zeroed memory provides.
   char **tokens = stet_allocate((keys.size + 1) * sizeof *tokens);
@@ -13,7 +23,8 @@ static StetOutcome suboptions_split(Text line, TextList keys, StetOutcome ok(Sub
   char *rest = memcpy(stet_allocate(line.size + 1), line.data, line.size);
 
   SuboptionList suboptions = {0};
-  while (*(rest += strspn(rest, " \t")) != '\0') {
+  while (*(rest += strspn(rest, blanks)) != '\0') {
+    rest = close_up_key(rest);
     char *start = rest, *value = NULL;
     int index = getsubopt(&rest, tokens, &value);
     if (index < 0) return fail_with_UnknownKey((UnknownKey){.suboption = stet_string(start)});

@@ -6,7 +6,7 @@ pub data Suboption { key: Text, value: Text? }
 pub data UnknownKey { suboption: Text }
 
 pub port Suboptions {
-  // Blanks before a key are skipped, and so is a comma at the end.
+  // Blanks around a key are skipped, and so is a comma at the end.
   split(line: Str, keys: [Text]) readonly -> List<Suboption> fails UnknownKey
     require not line.has(0)  // C would take a zero byte for the end of the line.
 }

@@ -12,7 +12,7 @@ test "a line is split into keys and values" {
 }
 
 test "only the exact key is known" {
-  suboption = each("rat=1", "rates=1", "Rate=1", "rate =1", "=1", "200", "")
+  suboption = each("rat=1", "rates=1", "Rate=1", "ra te=1", "=1", "200", "")
   _ = Suboptions.split("hold=1,{suboption},hold=2", keys) catch unknown {
     expect unknown.suboption == suboption
     return
@@ -28,6 +28,7 @@ table Fragment | text: Str {
   equals       | "="
   comma        | ","
   space        | " "
+  tab          | "\t"
   accent       | "é"
 }
 
@@ -37,7 +38,8 @@ fn plain_split(line: Str) -> List<Suboption>? {
 
   var suboptions = List<Suboption>()
   for part in parts {
-    (key, value) = part.trim_start().cut('=')
+    (written_key, value) = part.cut('=')
+    key = written_key.trim()
     if key != "rate" and key != "hold" { return none }
     suboptions.push(Suboption { key, value })
   }
