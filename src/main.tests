@@ -22,11 +22,34 @@ fn with_files(schedule: Str, studio: Str = usual_studio, scene: fn()) {
 
 fn fit(options: Str = "") -> CommandResult { run_command("glaze --studio studio {options}") }
 
-// Returns one of the report's paragraphs, from a run that has to succeed.
-fn paragraph(index: Size, options: Str = "") -> Text {
+// The report's paragraphs, in the order that they're printed.
+type Paragraph = numbers | warnings_and_length | start_times | suggestion
+
+fn paragraph_of(run: CommandResult, which: Paragraph) -> Text {
+  run.stdout.split_text("\n\n").list()[Int(which)]
+}
+
+// Returns one of them, from a run that has to succeed.
+fn paragraph(which: Paragraph, options: Str = "") -> Text {
   run = fit(options)
   expect run.exit_code == 0 and run.stderr == ""
-  run.stdout.split_text("\n\n").list()[index].trim_end()
+  paragraph_of(run, which).trim_end()
+}
+
+const friday_noon = "2027-01-08T12:00"
+const monday_morning = "2027-01-11T05:00"
+
+fn expect_report(
+  schedule: Str,
+  studio: Str,
+  stdout: Str,
+  from: Str = friday_noon,
+  tolerance: Int? = none,
+) {
+  option = if tolerance is some(percent) { "--tolerance {percent}" } else { "" }
+  with_files(schedule, studio, () => {
+    expect fit("--from {from} {option}") == CommandResult { exit_code: 0, stdout }
+  })
 }
 
 fn refused(reason: Str) -> CommandResult {
@@ -48,7 +71,7 @@ test "a schedule that fits is printed as it was written" with scenarios {
     rate=150,target=20,hold=99:59
     """
 
-  with_files(schedule, scene: () => { expect paragraph(0) == expected })
+  with_files(schedule, scene: () => { expect paragraph(:numbers) == expected })
 }
 
 test "similar steps are merged to fit, within the tolerance" with scenarios {
@@ -69,10 +92,10 @@ test "similar steps are merged to fit, within the tolerance" with scenarios {
     """
 
   with_files(schedule, scene: () => {
-    expect paragraph(0) == expected
+    expect paragraph(:numbers) == expected
     expect fit("--tolerance 4").exit_code == 1
     expect fit("--tolerance 4").stderr.ends_with("It would fit with --tolerance 5.\n")
-    expect paragraph(0, "--tolerance 5") == expected
+    expect paragraph(:numbers, "--tolerance 5") == expected
     expect fit("--tolerance 101").exit_code == 2
   })
 }
@@ -87,7 +110,7 @@ test "a step with no ramp and no hold doesn't stop a merge" with scenarios {
     """
 
   with_files(schedule, scene: () => {
-    expect paragraph(0).lines()[2]
+    expect paragraph(:numbers).lines()[2]
       == "   1        100        600       0:00  lines 1-3, merged from rates 100, 100"
   })
 }
@@ -241,7 +264,7 @@ test "the table that's printed keeps the rules, read against the file" (
       run = fit("--tolerance {tolerance}")
     }
 
-    printed = run.stdout.cut_text("\n\n").0
+    printed = paragraph_of(run, :numbers)
     expect run.exit_code == 0
     expect printed.lines()[1] == "Step  Rate °{scale}/h  Target °{scale}  Hold h:mm  Written on"
     expect_faithful(printed, steps, slots, tolerance, rate_step)
@@ -270,7 +293,7 @@ test "the records never change the numbers to key in, or a refusal" (
     without = fit()
     scenarios.write_file("studio", "{studio}\n{managed.join("\n")}")
     recorded = fit()
-    expect recorded.stdout.cut_text("\n\n").0 == without.stdout.cut_text("\n\n").0
+    expect paragraph_of(recorded, :numbers) == paragraph_of(without, :numbers)
     expect recorded.exit_code == without.exit_code and recorded.stderr == without.stderr
   })
 }
@@ -329,18 +352,13 @@ test "rates are compared with what the kiln has managed" with scenarios {
     The program runs for 7:13, or up to 8:11 if the kiln falls behind.
     """
 
-  with_files("rate=300,target=2232", studio, () => { expect paragraph(1) == expected })
-  with_files("rate=180,target=2100", studio, () => {
-    expect paragraph(1)
-      == "The kiln has managed all of these rates before.\nThe program runs for 11:18."
+  with_files("rate=300,target=2232", studio, () => {
+    expect paragraph(:warnings_and_length) == expected
   })
-}
 
-const monday_morning = "2027-01-11T05:00"
-
-fn expect_report(schedule: Str, studio: Str, stdout: Str, from: Str = "2027-01-08T12:00") {
-  with_files(schedule, studio, () => {
-    expect fit("--from {from}") == CommandResult { exit_code: 0, stdout }
+  with_files("rate=180,target=2100", studio, () => {
+    expect paragraph(:warnings_and_length)
+      == "The kiln has managed all of these rates before.\nThe program runs for 11:18."
   })
 }
 
@@ -568,7 +586,7 @@ test "a guess can leave her with no start" with scenarios {
     """
 
   with_files(schedule, studio, () => {
-    run = fit("--from 2027-01-08T12:00")
+    run = fit("--from {friday_noon}")
     expect run.exit_code == 3 and run.stdout == stdout
     expect run.stderr.contains("no start time within 3 weeks suits your free hours")
   })
@@ -616,7 +634,7 @@ test "a firing that can't fall behind has one length, however near a whole minut
     """
 
   with_files(schedule, usual_studio.replace("steps=3", "steps=4"), () => {
-    expect paragraph(1).lines()[1] == "The program runs for 2:48."
+    expect paragraph(:warnings_and_length).lines()[1] == "The program runs for 2:48."
   })
 }
 
@@ -753,7 +771,8 @@ test "if no start will do, the numbers are printed with the reason" with scenari
 test "without a delay timer, the start is in her free hours too" with scenarios {
   studio = weekend_studio + "controller steps=8\nfree days=fri,from=23:00,to=23:20"
   with_files(overnight, studio, () => {
-    expect paragraph(2, "--from 2027-01-07T12:00").lines()[1..] == ["  Fri 8 Jan 23:00 to 23:19"]
+    expect paragraph(:start_times, "--from 2027-01-07T12:00").lines()[1..]
+      == ["  Fri 8 Jan 23:00 to 23:19"]
   })
 }
 
@@ -772,8 +791,8 @@ test "the start times are listed, and one is laid out" with scenarios {
     """
 
   with_files(overnight, weekend_studio + "controller steps=8,delay_timer", () => {
-    expect paragraph(2, "--from 2027-01-07T12:00") == listed
-    expect paragraph(3, "--from 2027-01-07T12:00") == suggested
+    expect paragraph(:start_times, "--from 2027-01-07T12:00") == listed
+    expect paragraph(:suggestion, "--from 2027-01-07T12:00") == suggested
   })
 }
 
@@ -787,8 +806,8 @@ test "a stage that exactly fills her free time is offered, whatever the rates" w
   // The first two steps take 4/7 and 3/7 of an hour.
   schedule = "rate=140,target=100\nrate=140,target=160\nrate=140,target=300,attended"
   with_files(schedule, studio, () => {
-    expect paragraph(2, "--from 2027-01-07T12:00").lines()[1..] == ["  Sat 9 Jan 08:00"]
-    expect paragraph(3, "--from 2027-01-07T12:00").lines()[1]
+    expect paragraph(:start_times, "--from 2027-01-07T12:00").lines()[1..] == ["  Sat 9 Jan 08:00"]
+    expect paragraph(:suggestion, "--from 2027-01-07T12:00").lines()[1]
       == "  Be there for line 3: Sat 9 Jan 09:00 to 10:00"
   })
 }
@@ -796,7 +815,8 @@ test "a stage that exactly fills her free time is offered, whatever the rates" w
 test "an attended moment isn't put just after her free time" with scenarios {
   schedule = "rate=100,target=120\nrate=100,target=120,attended\nrate=100,target=500"
   with_files(schedule, weekend_studio + "controller steps=8,delay_timer", () => {
-    expect paragraph(2, "--from 2027-01-07T12:00").lines()[1] == "  Fri 8 Jan 17:00 to 21:59"
+    expect paragraph(:start_times, "--from 2027-01-07T12:00").lines()[1]
+      == "  Fri 8 Jan 17:00 to 21:59"
   })
 }
 
@@ -1314,7 +1334,7 @@ test "no rate is rounded to zero, or past the kiln's limit" with scenarios {
        5         60        400       0:00  line 5, protected
     """
 
-  with_files(schedule, studio, () => { expect paragraph(0) == expected })
+  with_files(schedule, studio, () => { expect paragraph(:numbers) == expected })
 }
 
 test "a slow ramp is refused, and not rushed at the controller's slowest rate" with scenarios {
@@ -1349,7 +1369,7 @@ test "a slow ramp is refused even if it could be merged with others" with scenar
   with_files(schedule, in_steps_of(10).replace("steps=3", "steps=1"), () => {
     slowest = "the controller's slowest rate, 10°C/h, is more than 11% faster"
     expect fit("--tolerance 11") == refused("line 2 has a rate of 9°C/h, and {slowest}")
-    expect read_row(paragraph(0, "--tolerance 12").lines()[2]).rate == 10
+    expect read_row(paragraph(:numbers, "--tolerance 12").lines()[2]).rate == 10
   })
 }
 
@@ -1437,9 +1457,7 @@ test "rounding may speed a ramp up by exactly the tolerance" with scenarios {
 
     """
 
-  with_files(schedule, studio, () => {
-    expect fit("--from {monday_morning} --tolerance 25") == CommandResult { exit_code: 0, stdout }
-  })
+  expect_report(schedule, studio, stdout, from: monday_morning, tolerance: 25)
 }
 
 test "with no tolerance, a ramp is only ever rounded down" with scenarios {
@@ -1474,15 +1492,15 @@ test "with no tolerance, a ramp is only ever rounded down" with scenarios {
 
     """
 
-  with_files(schedule, studio, () => {
-    expect fit("--from {monday_morning} --tolerance 0") == CommandResult { exit_code: 0, stdout }
-  })
+  expect_report(schedule, studio, stdout, from: monday_morning, tolerance: 0)
 }
 
 test "a firing that runs while the clocks change is started earlier or later" with scenarios {
   with_files(overnight, weekend_studio + "controller steps=8,delay_timer", () => {
-    expect paragraph(2, "--from 2027-03-27T12:00").lines()[1] == "  Sat 27 Mar 22:00 to 23:30"
-    expect paragraph(2, "--from 2027-10-30T12:00").lines()[1] == "  Sun 31 Oct 00:00 to 01:30 BST"
+    expect paragraph(:start_times, "--from 2027-03-27T12:00").lines()[1]
+      == "  Sat 27 Mar 22:00 to 23:30"
+    expect paragraph(:start_times, "--from 2027-10-30T12:00").lines()[1]
+      == "  Sun 31 Oct 00:00 to 01:30 BST"
     expect fit("--from 9999-12-30T12:00").stderr
       == "kilnfit: the firing could run past the year 9999\n"
   })
@@ -1498,19 +1516,19 @@ test "a clock change doesn't leave her with no start, if the next weekend would 
 
   studio = "kiln scale=C,max_temp=1260,max_rate=300\ncontroller steps=8\nfree days=sat,{hours}"
   with_files("rate=100,target={target},attended", studio, () => {
-    expect paragraph(2, "--from {from}").lines()[1..] == [expected]
+    expect paragraph(:start_times, "--from {from}").lines()[1..] == [expected]
   })
 }
 
 test "the week begins now, or at --from, even one that the clocks skip or repeat" with scenarios {
   with_files("rate=100,target=600", scene: () => {
-    expect paragraph(2, "--from 2027-03-28T01:30").lines()[1]
+    expect paragraph(:start_times, "--from 2027-03-28T01:30").lines()[1]
       == "  Sun 28 Mar 02:30 to Sun 4 Apr 02:29"
-    expect paragraph(2, "--from 2027-10-31T01:30").lines()[1]
+    expect paragraph(:start_times, "--from 2027-10-31T01:30").lines()[1]
       == "  Sun 31 Oct 01:30 BST to Sun 7 Nov 00:29"
 
     // The simulated clock starts just after 09:00.
-    expect paragraph(2).lines()[1] == "  Mon 1 Mar 09:01 to Mon 8 Mar 09:00"
+    expect paragraph(:start_times).lines()[1] == "  Mon 1 Mar 09:01 to Mon 8 Mar 09:00"
   })
 }
 
