@@ -1,21 +1,26 @@
 // These tests run the real main on a simulated machine.
 import server/scenarios { CommandResult, run_command, start_command }
+import ./history { Record }
 import ./samples { FewParts, attended_key }
+import ./studio_files { StudioFile, always_free }
 
-const usual_studio = """
-  kiln scale=C,max_temp=1260,max_rate=300,max_cooling=150
-  controller steps=3,max_hold=99:59
-  managed from=20,to=1260,rate=300
-  managed from=1260,to=20,rate=150
-  free days=mon-sun,from=0:00,to=24:00
-  """
+// Only its limits ever get in the way, since the kiln keeps up and she's always free.
+const small_studio = StudioFile {
+  max_temp: 1260,
+  max_cooling: 150,
+  steps: 3,
+  max_hold: "99:59",
+  records: [Record { from: 20, to: 1260, rate: 300 }, Record { from: 1260, to: 20, rate: 150 }],
+  free: always_free,
+}
 
-fn with_files(schedule: Str, studio: Str = usual_studio, scene: fn()) {
+// The studio is a StudioFile, or its text if the test is about how that's spelled.
+fn with_files(schedule: Str, studio: any Shown, scene: fn()) {
   scenarios.run(
     main,
     autostart: false,
     settings: ["TZ=GMT0BST,M3.5.0/1,M10.5.0"],
-    files: [("glaze", schedule), ("studio", studio)],
+    files: [("glaze", schedule), ("studio", "{studio}")],
     scene,
   )
 }
@@ -41,7 +46,7 @@ const monday_morning = "2027-01-11T05:00"
 
 fn expect_report(
   schedule: Str,
-  studio: Str,
+  studio: any Shown,
   stdout: Str,
   from: Str = friday_noon,
   tolerance: Int? = none,
@@ -71,7 +76,7 @@ test "a schedule that fits is printed as it was written" with scenarios {
     rate=150,target=20,hold=99:59
     """
 
-  with_files(schedule, scene: () => { expect paragraph(:numbers) == expected })
+  with_files(schedule, small_studio, () => { expect paragraph(:numbers) == expected })
 }
 
 test "similar steps are merged to fit, within the tolerance" with scenarios {
@@ -91,7 +96,7 @@ test "similar steps are merged to fit, within the tolerance" with scenarios {
     rate=150,target=900,hold=20
     """
 
-  with_files(schedule, scene: () => {
+  with_files(schedule, small_studio, () => {
     expect paragraph(:numbers) == expected
     expect fit("--tolerance 4").exit_code == 1
     expect fit("--tolerance 4").stderr.ends_with("It would fit with --tolerance 5.\n")
@@ -109,11 +114,14 @@ test "a step with no ramp and no hold doesn't stop a merge" with scenarios {
     rate=60,target=1200,protected
     """
 
-  with_files(schedule, scene: () => {
+  with_files(schedule, small_studio, () => {
     expect paragraph(:numbers).lines()[2]
       == "   1        100        600       0:00  lines 1-3, merged from rates 100, 100"
   })
 }
+
+// No drawn step is beyond this kiln's limits.
+const unlimited_studio = StudioFile { scale: "F", max_temp: 9999, max_rate: 9999 }
 
 table Move | degrees: Int {
   far_up   | 1371
@@ -236,11 +244,14 @@ test "the table that's printed keeps the rules, read against the file" (
   slots = max(steps.size - surplus, 1)
   first_tolerance = each(0, 10)
   scale = if is_fahrenheit { "F" } else { "C" }
-  studio = """
-    kiln scale={scale},max_temp=9999,max_rate=9999,room=68
-    controller steps={slots},rate_step={rate_step}
-    free days=mon-sun,from=0:00,to=24:00
-    """
+  studio = StudioFile {
+    ..unlimited_studio,
+    scale,
+    room: 68,
+    steps: slots,
+    rate_step,
+    free: always_free,
+  }
 
   with_files(schedule, studio, () => {
     var run = fit("--tolerance {first_tolerance}"), tolerance = first_tolerance
@@ -275,6 +286,10 @@ type Degrees = Int where 0 <= it <= 9999
 data DrawnRecord { from: Degrees, to: Degrees, rate: BaseRate } where from != to
 type FewRecords = List<DrawnRecord> where 1 <= it.size <= 4
 
+fn records_of(drawn: [DrawnRecord]) -> List<Record> {
+  drawn.map(record => Record { from: record.from, to: record.to, rate: record.rate })
+}
+
 test "the records never change the numbers to key in, or a refusal" (
   drawn: FewSteps,
   base: BaseRate,
@@ -282,16 +297,11 @@ test "the records never change the numbers to key in, or a refusal" (
   records: FewRecords,
 ) with scenarios {
   schedule = write_out(drawn, base).0 + "\nrate=max,target=2000"
-  studio = """
-    kiln scale=F,max_temp=9999,max_rate=9999
-    controller steps={max(drawn.size + 1 - surplus, 1)}
-    free days=mon-sun,from=0:00,to=24:00
-    """
-
-  managed = records.map(record => "managed from={record.from},to={record.to},rate={record.rate}")
+  slots = max(drawn.size + 1 - surplus, 1)
+  studio = StudioFile { ..unlimited_studio, steps: slots, free: always_free }
   with_files(schedule, studio, () => {
     without = fit()
-    scenarios.write_file("studio", "{studio}\n{managed.join("\n")}")
+    scenarios.write_file("studio", StudioFile { ..studio, records: records_of(records) }.text())
     recorded = fit()
     expect paragraph_of(recorded, :numbers) == paragraph_of(without, :numbers)
     expect recorded.exit_code == without.exit_code and recorded.stderr == without.stderr
@@ -315,14 +325,9 @@ test "what she attends never changes the numbers, the warnings, the length or a 
     from = step.target
   }
 
-  managed = records.map(record => "managed from={record.from},to={record.to},rate={record.rate}")
-  studio = """
-    kiln scale=F,max_temp=9999,max_rate=9999
-    controller steps={max(steps.size - surplus, 1)}
-    free days=sat-sun,from=7:00,to=18:00
-    """
-
-  with_files(schedule, "{studio}\n{managed.join("\n")}", () => {
+  slots = max(steps.size - surplus, 1)
+  studio = StudioFile { ..unlimited_studio, steps: slots, records: records_of(records) }
+  with_files(schedule, studio, () => {
     without = fit()
     scenarios.write_file("glaze", lines.join("\n"))
     attended = fit()
@@ -337,13 +342,14 @@ test "what she attends never changes the numbers, the warnings, the length or a 
 }
 
 test "rates are compared with what the kiln has managed" with scenarios {
-  studio = """
-    kiln scale=F,max_temp=2300,max_rate=600
-    controller steps=3
-    managed from=68,to=1800,rate=400
-    managed from=1800,to=2100,rate=180
-    free days=sat,from=9:00,to=17:00
-    """
+  studio = StudioFile {
+    scale: "F",
+    max_temp: 2300,
+    max_rate: 600,
+    steps: 3,
+    records: [Record { from: 68, to: 1800, rate: 400 }, Record { from: 1800, to: 2100, rate: 180 }],
+    free: ["days=sat,from=9:00,to=17:00"],
+  }
 
   expected = """
     Compared with past firings:
@@ -368,13 +374,9 @@ test "a slow record counts, even if a faster one overlaps it" with scenarios {
     rate=150,target=1220,hold=10,attended
     """
 
-  studio = """
-    kiln scale=C,max_temp=1300,max_rate=300
-    controller steps=6
-    managed from=20,to=1220,rate=150
-    managed from=1120,to=1220,rate=50
-    free days=sat-sun,from=7:00,to=18:00
-    """
+  studio = StudioFile {
+    records: [Record { from: 20, to: 1220, rate: 150 }, Record { from: 1120, to: 1220, rate: 50 }],
+  }
 
   stdout = """
     Key in 2 steps:
@@ -406,13 +408,9 @@ test "the kiln isn't taken to be fast again just past a slow record" with scenar
     rate=max,target=1280,hold=10,attended
     """
 
-  studio = """
-    kiln scale=C,max_temp=1300,max_rate=300
-    controller steps=6
-    managed from=20,to=1100,rate=200
-    managed from=1100,to=1200,rate=50
-    free days=sat-sun,from=7:00,to=18:00
-    """
+  studio = StudioFile {
+    records: [Record { from: 20, to: 1100, rate: 200 }, Record { from: 1100, to: 1200, rate: 50 }],
+  }
 
   stdout = """
     Key in 3 steps:
@@ -445,13 +443,10 @@ test "a guess comes from behind the ramp, even from outside the firing" with sce
     rate=60,target=400
     """
 
-  studio = """
-    kiln scale=C,max_temp=1300,max_rate=300
-    controller steps=6
-    managed from=420,to=820,rate=100
-    managed from=1200,to=900,rate=150
-    free days=sat-sun,from=7:00,to=23:00
-    """
+  studio = StudioFile {
+    records: [Record { from: 420, to: 820, rate: 100 }, Record { from: 1200, to: 900, rate: 150 }],
+    free: ["days=sat-sun,from=7:00,to=23:00"],
+  }
 
   stdout = """
     Key in 3 steps:
@@ -481,19 +476,15 @@ test "a guess comes from behind the ramp, even from outside the firing" with sce
 }
 
 test "a guess comes from the nearest record, and not the slowest one" with scenarios {
-  schedule = """
-    rate=200,target=1020,attended
-    """
-
-  studio = """
-    kiln scale=C,max_temp=1300,max_rate=300
-    controller steps=6
-    managed from=20,to=120,rate=50
-    managed from=120,to=420,rate=250
-    managed from=320,to=420,rate=100
-    managed from=620,to=820,rate=250
-    free days=sat-sun,from=7:00,to=18:00
-    """
+  schedule = "rate=200,target=1020,attended"
+  studio = StudioFile {
+    records: [
+      Record { from: 20, to: 120, rate: 50 },
+      Record { from: 120, to: 420, rate: 250 },
+      Record { from: 320, to: 420, rate: 100 },
+      Record { from: 620, to: 820, rate: 250 },
+    ],
+  }
 
   stdout = """
     Key in 1 step:
@@ -527,13 +518,13 @@ test "a guess is compared with the merged rate" with scenarios {
     rate=300,target=1468,hold=15
     """
 
-  studio = """
-    kiln scale=F,max_temp=2350,max_rate=600
-    controller steps=1
-    managed from=68,to=968,rate=400
-    managed from=768,to=968,rate=200
-    free days=sat-sun,from=7:00,to=18:00
-    """
+  studio = StudioFile {
+    scale: "F",
+    max_temp: 2350,
+    max_rate: 600,
+    steps: 1,
+    records: [Record { from: 68, to: 968, rate: 400 }, Record { from: 768, to: 968, rate: 200 }],
+  }
 
   stdout = """
     Key in 1 step:
@@ -564,13 +555,10 @@ test "a guess can leave her with no start" with scenarios {
     rate=max,target=1280,attended
     """
 
-  studio = """
-    kiln scale=C,max_temp=1300,max_rate=300
-    controller steps=6
-    managed from=20,to=1020,rate=200
-    managed from=1020,to=1120,rate=40
-    free days=sat-sun,from=9:00,to=18:00
-    """
+  studio = StudioFile {
+    records: [Record { from: 20, to: 1020, rate: 200 }, Record { from: 1020, to: 1120, rate: 40 }],
+    free: ["days=sat-sun,from=9:00,to=18:00"],
+  }
 
   stdout = """
     Key in 2 steps:
@@ -593,17 +581,8 @@ test "a guess can leave her with no start" with scenarios {
 }
 
 test "the length that's shown leads from the start to the end" with scenarios {
-  schedule = """
-    rate=180,target=120
-    """
-
-  studio = """
-    kiln scale=C,max_temp=1300,max_rate=300
-    controller steps=6
-    managed from=20,to=1100,rate=200
-    free days=sat-sun,from=7:00,to=18:00
-    """
-
+  schedule = "rate=180,target=120"
+  studio = StudioFile { records: [Record { from: 20, to: 1100, rate: 200 }] }
   stdout = """
     Key in 1 step:
     Step  Rate °C/h  Target °C  Hold h:mm  Written on
@@ -633,7 +612,7 @@ test "a firing that can't fall behind has one length, however near a whole minut
     rate=107,target=304
     """
 
-  with_files(schedule, usual_studio.replace("steps=3", "steps=4"), () => {
+  with_files(schedule, StudioFile { ..small_studio, steps: 4 }, () => {
     expect paragraph(:warnings_and_length).lines()[1] == "The program runs for 2:48."
   })
 }
@@ -648,13 +627,9 @@ test "a step beyond a stated limit is refused" with scenarios {
     ("rate=100,target=700,hold=100h", "holds for 100:00, and the controller's limit is 99:59"),
   )
 
-  with_files("rate=100,target=600\n{step}", scene: () => {
+  with_files("rate=100,target=600\n{step}", small_studio, () => {
     expect fit() == refused("line 2 {reason}")
   })
-}
-
-fn in_steps_of(rate_step: Int) -> Text {
-  usual_studio.replace("controller ", "controller rate_step={rate_step},")
 }
 
 test "a protected step is refused if the controller doesn't take its rate" with scenarios {
@@ -664,7 +639,8 @@ test "a protected step is refused if the controller doesn't take its rate" with 
     ("rate=max,target=500", 150),
   )
 
-  with_files("rate=100,target=600,protected\n{step},protected", in_steps_of(20), () => {
+  studio = StudioFile { ..small_studio, rate_step: 20 }
+  with_files("rate=100,target=600,protected\n{step},protected", studio, () => {
     reason = "line 2 is protected, so its rate of {rate}°C/h can't be rounded"
     expect fit() == refused("{reason}, and the controller only takes multiples of 20°C/h")
   })
@@ -673,17 +649,20 @@ test "a protected step is refused if the controller doesn't take its rate" with 
 test "a step is refused if every rate that the controller takes is too fast" with scenarios {
   schedule = "rate=300,target=600\nrate=150,target=500"
   (rate_step, line, limit) = each((151, 2, 150), (300, 2, 150), (301, 1, 300))
-  with_files(schedule, in_steps_of(rate_step), () => {
+  with_files(schedule, StudioFile { ..small_studio, rate_step }, () => {
     reason = "line {line} has to keep to the kiln's limit of {limit}°C/h"
     expect fit() == refused("{reason}, and the controller only takes multiples of {rate_step}°C/h")
   })
 
-  with_files(schedule, in_steps_of(150), () => { expect fit().exit_code == 0 })
+  with_files(schedule, StudioFile { ..small_studio, rate_step: 150 }, () => {
+    expect fit().exit_code == 0
+  })
 }
 
 test "a rate that's written beyond the limit is refused, though it would round to it"
     with scenarios {
-  with_files("rate=55,target=600,protected\nrate=301,target=700", in_steps_of(10), () => {
+  studio = StudioFile { ..small_studio, rate_step: 10 }
+  with_files("rate=55,target=600,protected\nrate=301,target=700", studio, () => {
     expect fit() == refused("line 2 heats at 301°C/h, and the kiln's limit is 300°C/h")
   })
 }
@@ -695,7 +674,7 @@ test "steps aren't merged if rounding would take them out of tolerance" with sce
     It would fit with --tolerance 12.
     """
 
-  studio = in_steps_of(10).replace("steps=3", "steps=1")
+  studio = StudioFile { ..small_studio, steps: 1, rate_step: 10 }
   with_files("rate=90,target=500\nrate=110,target=900", studio, () => {
     expect fit() == refused(reason)
     expect fit("--tolerance 12").exit_code == 0
@@ -706,12 +685,7 @@ test "a bad rate_step is reported with its file and line" with scenarios {
   (value, problem) =
     each(("0", "should be at least 1"), ("10F/h", "has a stray unit (write C/h or no unit)"))
 
-  studio = """
-    kiln scale=C,max_temp=1300,max_rate=300
-    controller steps=6,rate_step={value}
-    free days=sat-sun,from=7:00,to=18:00
-    """
-
+  studio = StudioFile { rate_step: 1 }.text().replace("rate_step=1", "rate_step={value}")
   with_files("rate=100,target=620,attended", studio, () => {
     stderr = "kilnfit: studio:2: rate_step={value} {problem}\n"
     expect fit() == CommandResult { exit_code: 2, stderr }
@@ -739,16 +713,15 @@ test "a schedule that can't be merged enough is refused, with each reason" with 
     No tolerance would make it fit.
     """
 
-  with_files(schedule, scene: () => { expect fit() == refused(reason) })
+  with_files(schedule, small_studio, () => { expect fit() == refused(reason) })
 }
 
-const weekend_studio = """
-  kiln scale=C,max_temp=1260,max_rate=300
-  managed from=920,to=1020,rate=50
-  free days=fri,from=18:00,to=23:00
-  free days=sat-sun,from=8:00,to=12:00
-
-  """
+const weekend_studio = StudioFile {
+  max_temp: 1260,
+  steps: 8,
+  records: [Record { from: 920, to: 1020, rate: 50 }],
+  free: ["days=fri,from=18:00,to=23:00", "days=sat-sun,from=8:00,to=12:00"],
+}
 
 // The peak step begins after nine hours, and ends after 10:30 to 11:30.
 const overnight = "rate=100,target=920\nrate=100,target=1020,hold=30,attended"
@@ -761,7 +734,7 @@ test "if no start will do, the numbers are printed with the reason" with scenari
 
     """
 
-  with_files(overnight, weekend_studio + "controller steps=8", () => {
+  with_files(overnight, weekend_studio, () => {
     run = fit("--from 2027-01-07T12:00")
     expect run.exit_code == 3 and run.stderr == reason
     expect run.stdout.starts_with("Key in 2 steps") and not run.stdout.contains("Start")
@@ -769,8 +742,8 @@ test "if no start will do, the numbers are printed with the reason" with scenari
 }
 
 test "without a delay timer, the start is in her free hours too" with scenarios {
-  studio = weekend_studio + "controller steps=8\nfree days=fri,from=23:00,to=23:20"
-  with_files(overnight, studio, () => {
+  free = weekend_studio.free + ["days=fri,from=23:00,to=23:20"]
+  with_files(overnight, StudioFile { ..weekend_studio, free }, () => {
     expect paragraph(:start_times, "--from 2027-01-07T12:00").lines()[1..]
       == ["  Fri 8 Jan 23:00 to 23:19"]
   })
@@ -790,18 +763,19 @@ test "the start times are listed, and one is laid out" with scenarios {
       Sat 9 Jan 23:00 to Sun 10 Jan 00:30
     """
 
-  with_files(overnight, weekend_studio + "controller steps=8,delay_timer", () => {
+  with_files(overnight, StudioFile { ..weekend_studio, has_delay_timer: true }, () => {
     expect paragraph(:start_times, "--from 2027-01-07T12:00") == listed
     expect paragraph(:suggestion, "--from 2027-01-07T12:00") == suggested
   })
 }
 
 test "a stage that exactly fills her free time is offered, whatever the rates" with scenarios {
-  studio = """
-    kiln scale=C,max_temp=1260,max_rate=300
-    controller steps=8,delay_timer
-    free days=sat,from=9:00,to=10:00
-    """
+  studio = StudioFile {
+    max_temp: 1260,
+    steps: 8,
+    has_delay_timer: true,
+    free: ["days=sat,from=9:00,to=10:00"],
+  }
 
   // The first two steps take 4/7 and 3/7 of an hour.
   schedule = "rate=140,target=100\nrate=140,target=160\nrate=140,target=300,attended"
@@ -814,7 +788,7 @@ test "a stage that exactly fills her free time is offered, whatever the rates" w
 
 test "an attended moment isn't put just after her free time" with scenarios {
   schedule = "rate=100,target=120\nrate=100,target=120,attended\nrate=100,target=500"
-  with_files(schedule, weekend_studio + "controller steps=8,delay_timer", () => {
+  with_files(schedule, StudioFile { ..weekend_studio, has_delay_timer: true }, () => {
     expect paragraph(:start_times, "--from 2027-01-07T12:00").lines()[1]
       == "  Fri 8 Jan 17:00 to 21:59"
   })
@@ -826,13 +800,7 @@ test "an attended moment's latest time has to be in her free hours too" with sce
     rate=200,target=620,attended
     """
 
-  studio = """
-    kiln scale=C,max_temp=1300,max_rate=300
-    controller steps=6
-    managed from=20,to=620,rate=150
-    free days=sat-sun,from=7:00,to=18:00
-    """
-
+  studio = StudioFile { records: [Record { from: 20, to: 620, rate: 150 }] }
   stdout = """
     Key in 2 steps:
     Step  Rate °C/h  Target °C  Hold h:mm  Written on
@@ -864,13 +832,11 @@ test "attending just the end of a long ramp gets her a start on a working day" w
     rate=75,target=1060,hold=10,protected,attended=1010-end
     """
 
-  studio = """
-    kiln scale=C,max_temp=1300,max_rate=300
-    controller steps=4
-    managed from=20,to=1100,rate=160
-    free days=mon-fri,from=6:00,to=8:00
-    free days=mon-fri,from=18:00,to=23:00
-    """
+  studio = StudioFile {
+    steps: 4,
+    records: [Record { from: 20, to: 1100, rate: 160 }],
+    free: ["days=mon-fri,from=6:00,to=8:00", "days=mon-fri,from=18:00,to=23:00"],
+  }
 
   stdout = """
     Key in 4 steps:
@@ -909,13 +875,9 @@ test "the last minutes of a step begin at its soonest, and end at its latest" wi
     rate=200,target=1220,hold=10,protected,attended=600+last 40m
     """
 
-  studio = """
-    kiln scale=C,max_temp=1300,max_rate=300
-    controller steps=6
-    managed from=20,to=1120,rate=200
-    managed from=1120,to=1220,rate=50
-    free days=sat-sun,from=7:00,to=18:00
-    """
+  studio = StudioFile {
+    records: [Record { from: 20, to: 1120, rate: 200 }, Record { from: 1120, to: 1220, rate: 50 }],
+  }
 
   stdout = """
     Key in 2 steps:
@@ -948,13 +910,7 @@ test "a merged step's parts are timed at the merged rate, and listed as written"
     rate=100,target=820,attended=last 2h
     """
 
-  studio = """
-    kiln scale=C,max_temp=1300,max_rate=300
-    controller steps=2
-    managed from=20,to=1000,rate=200
-    free days=sat-sun,from=7:00,to=18:00
-    """
-
+  studio = StudioFile { steps: 2, records: [Record { from: 20, to: 1000, rate: 200 }] }
   stdout = """
     Key in 2 steps:
     Step  Rate °C/h  Target °C  Hold h:mm  Written on
@@ -987,13 +943,12 @@ test "a cooling step's parts allow for guesses, and its end is a moment" with sc
     rate=max,target=968,hold=60,protected,attended=1168F - 1068°F + end
     """
 
-  studio = """
-    kiln scale=F,max_temp=2350,max_rate=600
-    controller steps=6
-    managed from=68,to=1500,rate=600
-    managed from=1468,to=1268,rate=300
-    free days=sat-sun,from=7:00,to=18:00
-    """
+  studio = StudioFile {
+    scale: "F",
+    max_temp: 2350,
+    max_rate: 600,
+    records: [Record { from: 68, to: 1500, rate: 600 }, Record { from: 1468, to: 1268, rate: 300 }],
+  }
 
   stdout = """
     Key in 3 steps:
@@ -1023,17 +978,10 @@ test "a cooling step's parts allow for guesses, and its end is a moment" with sc
 }
 
 test "if no start will do, the parts are named in the reason" with scenarios {
-  schedule = """
-    rate=100,target=1220,attended=620+1120-1220
-    """
-
-  studio = """
-    kiln scale=C,max_temp=1300,max_rate=300
-    controller steps=6
-    managed from=20,to=1120,rate=100
-    managed from=1120,to=1220,rate=50
-    free days=sat-sun,from=7:00,to=18:00
-    """
+  schedule = "rate=100,target=1220,attended=620+1120-1220"
+  studio = StudioFile {
+    records: [Record { from: 20, to: 1120, rate: 100 }, Record { from: 1120, to: 1220, rate: 50 }],
+  }
 
   stdout = """
     Key in 1 step:
@@ -1072,13 +1020,7 @@ test "a mistake in a part is reported as a bad value, and gets no numbers" with 
     ("rate=100,target=600\nattended=,rate=100,target=700", "attended= has an empty part"),
   )
 
-  studio = """
-    kiln scale=C,max_temp=1300,max_rate=300
-    controller steps=6
-    free days=sat-sun,from=7:00,to=18:00
-    """
-
-  with_files(schedule, studio, () => {
+  with_files(schedule, StudioFile {}, () => {
     expect fit() == CommandResult { exit_code: 2, stderr: "kilnfit: glaze:2: {mistake}\n" }
   })
 }
@@ -1095,14 +1037,12 @@ test "written and merged rates are rounded, and say what they were" with scenari
     rate=140,target=900,hold=20
     """
 
-  studio = """
-    kiln scale=C,max_temp=1300,max_rate=300
-    controller steps=5,rate_step=10
-    managed from=20,to=1220,rate=160
-    managed from=1220,to=900,rate=180
-    free days=mon-fri,from=18:00,to=23:00
-    free days=sat-sun,from=7:00,to=23:30
-    """
+  studio = StudioFile {
+    steps: 5,
+    rate_step: 10,
+    records: [Record { from: 20, to: 1220, rate: 160 }, Record { from: 1220, to: 900, rate: 180 }],
+    free: ["days=mon-fri,from=18:00,to=23:00", "days=sat-sun,from=7:00,to=23:30"],
+  }
 
   stdout = """
     Key in 5 steps:
@@ -1139,13 +1079,7 @@ test "a rate that's halfway goes to the slower, and parts are timed at the round
     rate=156,target=950,hold=10,attended=last 40m
     """
 
-  studio = """
-    kiln scale=C,max_temp=1300,max_rate=300
-    controller steps=6,rate_step=10
-    managed from=20,to=1000,rate=200
-    free days=sat-sun,from=7:00,to=18:00
-    """
-
+  studio = StudioFile { rate_step: 10, records: [Record { from: 20, to: 1000, rate: 200 }] }
   stdout = """
     Key in 3 steps:
     Step  Rate °C/h  Target °C  Hold h:mm  Written on
@@ -1176,13 +1110,10 @@ test "it's the rounded rates that are compared with the records" with scenarios 
     rate=117,target=1100,attended
     """
 
-  studio = """
-    kiln scale=C,max_temp=1300,max_rate=300
-    controller steps=6,rate_step=10
-    managed from=20,to=620,rate=150
-    managed from=620,to=1100,rate=118
-    free days=sat-sun,from=7:00,to=18:00
-    """
+  studio = StudioFile {
+    rate_step: 10,
+    records: [Record { from: 20, to: 620, rate: 150 }, Record { from: 620, to: 1100, rate: 118 }],
+  }
 
   stdout = """
     Key in 2 steps:
@@ -1215,13 +1146,13 @@ test "a step that only holds has its rate rounded too" with scenarios {
     rate=108,target=1268
     """
 
-  studio = """
-    kiln scale=F,max_temp=2350,max_rate=600
-    controller steps=6,rate_step=25F/h
-    managed from=68,to=1500,rate=600
-    managed from=1500,to=900,rate=300
-    free days=sat-sun,from=7:00,to=18:00
-    """
+  studio = StudioFile {
+    scale: "F",
+    max_temp: 2350,
+    max_rate: 600,
+    rate_step: 25,
+    records: [Record { from: 68, to: 1500, rate: 600 }, Record { from: 1500, to: 900, rate: 300 }],
+  }
 
   stdout = """
     Key in 4 steps:
@@ -1244,20 +1175,17 @@ test "a step that only holds has its rate rounded too" with scenarios {
 
     """
 
-  expect_report(schedule, studio, stdout, from: monday_morning)
+  with_unit = studio.text().replace("rate_step=25", "rate_step=25F/h")
+  expect_report(schedule, with_unit, stdout, from: monday_morning)
 }
 
 test "a rounded rate can leave her with no start" with scenarios {
-  schedule = """
-    rate=104,target=620,attended
-    """
-
-  studio = """
-    kiln scale=C,max_temp=1300,max_rate=300
-    controller steps=6,rate_step=10
-    managed from=20,to=620,rate=150
-    free days=sat-sun,from=9:00,to=14:50
-    """
+  schedule = "rate=104,target=620,attended"
+  studio = StudioFile {
+    rate_step: 10,
+    records: [Record { from: 20, to: 620, rate: 150 }],
+    free: ["days=sat-sun,from=9:00,to=14:50"],
+  }
 
   stdout = """
     Key in 1 step:
@@ -1277,16 +1205,12 @@ test "a rounded rate can leave her with no start" with scenarios {
 }
 
 test "a rate_step of 1 rounds nothing" with scenarios {
-  schedule = """
-    rate=104,target=620,attended
-    """
-
-  studio = """
-    kiln scale=C,max_temp=1300,max_rate=300
-    controller steps=6,rate_step=1
-    managed from=20,to=620,rate=150
-    free days=sat-sun,from=9:00,to=14:50
-    """
+  schedule = "rate=104,target=620,attended"
+  studio = StudioFile {
+    rate_step: 1,
+    records: [Record { from: 20, to: 620, rate: 150 }],
+    free: ["days=sat-sun,from=9:00,to=14:50"],
+  }
 
   stdout = """
     Key in 1 step:
@@ -1318,12 +1242,7 @@ test "no rate is rounded to zero, or past the kiln's limit" with scenarios {
     rate=60,target=400,protected
     """
 
-  studio = """
-    kiln scale=C,max_temp=1300,max_rate=308,max_cooling=157
-    controller steps=6,rate_step=10
-    free days=sat-sun,from=7:00,to=18:00
-    """
-
+  studio = StudioFile { max_rate: 308, max_cooling: 157, rate_step: 10 }
   expected = """
     Key in 5 steps:
     Step  Rate °C/h  Target °C  Hold h:mm  Written on
@@ -1344,13 +1263,11 @@ test "a slow ramp is refused, and not rushed at the controller's slowest rate" w
     rate=3,target=427
     """
 
-  studio = """
-    kiln scale=C,max_temp=1260,max_rate=300
-    controller steps=6,rate_step=10
-    managed from=20,to=850,rate=200
-    managed from=850,to=100,rate=300
-    free days=sat-sun,from=7:00,to=18:00
-    """
+  studio = StudioFile {
+    max_temp: 1260,
+    rate_step: 10,
+    records: [Record { from: 20, to: 850, rate: 200 }, Record { from: 850, to: 100, rate: 300 }],
+  }
 
   (options, tolerance) = each(("", 10), ("--tolerance 0", 0), ("--tolerance 100", 100))
   with_files(schedule, studio, () => {
@@ -1366,7 +1283,7 @@ test "a slow ramp is refused even if it could be merged with others" with scenar
     "rate=10,target=50\nrate=9,target=100\nrate=9,target=150\nrate=10,target=150,hold=5",
   )
 
-  with_files(schedule, in_steps_of(10).replace("steps=3", "steps=1"), () => {
+  with_files(schedule, StudioFile { ..small_studio, steps: 1, rate_step: 10 }, () => {
     slowest = "the controller's slowest rate, 10°C/h, is more than 11% faster"
     expect fit("--tolerance 11") == refused("line 2 has a rate of 9°C/h, and {slowest}")
     expect read_row(paragraph(:numbers, "--tolerance 12").lines()[2]).rate == 10
@@ -1385,13 +1302,12 @@ test "a ramp is rounded down if its nearest multiple is too fast, but a hold isn
     rate=37,target=310
     """
 
-  studio = """
-    kiln scale=C,max_temp=1260,max_rate=300
-    controller steps=7,rate_step=10
-    managed from=20,to=850,rate=200
-    managed from=850,to=100,rate=300
-    free days=sat-sun,from=7:00,to=18:00
-    """
+  studio = StudioFile {
+    max_temp: 1260,
+    steps: 7,
+    rate_step: 10,
+    records: [Record { from: 20, to: 850, rate: 200 }, Record { from: 850, to: 100, rate: 300 }],
+  }
 
   stdout = """
     Key in 7 steps:
@@ -1428,13 +1344,11 @@ test "rounding may speed a ramp up by exactly the tolerance" with scenarios {
     rate=16,target=420
     """
 
-  studio = """
-    kiln scale=C,max_temp=1260,max_rate=300
-    controller steps=6,rate_step=10
-    managed from=20,to=850,rate=200
-    managed from=850,to=100,rate=300
-    free days=sat-sun,from=7:00,to=18:00
-    """
+  studio = StudioFile {
+    max_temp: 1260,
+    rate_step: 10,
+    records: [Record { from: 20, to: 850, rate: 200 }, Record { from: 850, to: 100, rate: 300 }],
+  }
 
   stdout = """
     Key in 4 steps:
@@ -1466,12 +1380,11 @@ test "with no tolerance, a ramp is only ever rounded down" with scenarios {
     rate=153,target=920
     """
 
-  studio = """
-    kiln scale=C,max_temp=1260,max_rate=300
-    controller steps=6,rate_step=10
-    managed from=20,to=1000,rate=200
-    free days=sat-sun,from=7:00,to=18:00
-    """
+  studio = StudioFile {
+    max_temp: 1260,
+    rate_step: 10,
+    records: [Record { from: 20, to: 1000, rate: 200 }],
+  }
 
   stdout = """
     Key in 2 steps:
@@ -1496,7 +1409,7 @@ test "with no tolerance, a ramp is only ever rounded down" with scenarios {
 }
 
 test "a firing that runs while the clocks change is started earlier or later" with scenarios {
-  with_files(overnight, weekend_studio + "controller steps=8,delay_timer", () => {
+  with_files(overnight, StudioFile { ..weekend_studio, has_delay_timer: true }, () => {
     expect paragraph(:start_times, "--from 2027-03-27T12:00").lines()[1]
       == "  Sat 27 Mar 22:00 to 23:30"
     expect paragraph(:start_times, "--from 2027-10-30T12:00").lines()[1]
@@ -1514,14 +1427,14 @@ test "a clock change doesn't leave her with no start, if the next weekend would 
     (770, "from=22:00,to=6:00", "2027-03-25T09:30", "  Sat 3 Apr 22:00 to 22:30"),
   )
 
-  studio = "kiln scale=C,max_temp=1260,max_rate=300\ncontroller steps=8\nfree days=sat,{hours}"
+  studio = StudioFile { max_temp: 1260, steps: 8, free: ["days=sat,{hours}"] }
   with_files("rate=100,target={target},attended", studio, () => {
     expect paragraph(:start_times, "--from {from}").lines()[1..] == [expected]
   })
 }
 
 test "the week begins now, or at --from, even one that the clocks skip or repeat" with scenarios {
-  with_files("rate=100,target=600", scene: () => {
+  with_files("rate=100,target=600", small_studio, () => {
     expect paragraph(:start_times, "--from 2027-03-28T01:30").lines()[1]
       == "  Sun 28 Mar 02:30 to Sun 4 Apr 02:29"
     expect paragraph(:start_times, "--from 2027-10-31T01:30").lines()[1]
@@ -1533,7 +1446,7 @@ test "the week begins now, or at --from, even one that the clocks skip or repeat
 }
 
 test "bad input is reported with its file and line" with scenarios {
-  with_files("rate=100,target=600\nrate=100,target=2200F", scene: () => {
+  with_files("rate=100,target=600\nrate=100,target=2200F", small_studio, () => {
     stray = "target=2200F has a stray unit (write C, which is the kiln's scale, or no unit)"
     expect fit() == CommandResult { exit_code: 2, stderr: "kilnfit: glaze:2: {stray}\n" }
     expect run_command("bisque --studio studio")
@@ -1543,17 +1456,11 @@ test "bad input is reported with its file and line" with scenarios {
 }
 
 test "a record above the kiln's limit is refused, and not believed" with scenarios {
-  schedule = """
-    rate=200,target=1222,attended=end
-    """
-
-  studio = """
-    kiln scale=C,max_temp=1260,max_rate=300
-    controller steps=6
-    managed from=68,to=2012,rate=400
-    managed from=2012,to=2232,rate=90
-    free days=sat-sun,from=7:00,to=18:00
-    """
+  schedule = "rate=200,target=1222,attended=end"
+  studio = StudioFile {
+    max_temp: 1260,
+    records: [Record { from: 68, to: 2012, rate: 400 }, Record { from: 2012, to: 2232, rate: 90 }],
+  }
 
   with_files(schedule, studio, () => {
     stderr = "kilnfit: studio:3: to=2012 is above the kiln's limit of 1260°C\n"
@@ -1562,16 +1469,8 @@ test "a record above the kiln's limit is refused, and not believed" with scenari
 }
 
 test "nine to five is refused, and not taken to run all night" with scenarios {
-  schedule = """
-    rate=60,target=1100,attended=end
-    """
-
-  studio = """
-    kiln scale=C,max_temp=1260,max_rate=300
-    controller steps=6
-    free days=sat,from=9:00,to=5:00
-    """
-
+  schedule = "rate=60,target=1100,attended=end"
+  studio = StudioFile { max_temp: 1260, free: ["days=sat,from=9:00,to=5:00"] }
   with_files(schedule, studio, () => {
     problem = "to is earlier than from, and both could be on a 12-hour clock"
     advice = "use the 24-hour clock, or two lines if you do mean overnight"
@@ -1582,20 +1481,17 @@ test "nine to five is refused, and not taken to run all night" with scenarios {
 
 test "other hours may pass midnight, and a record may reach the limit or pass max_rate"
     with scenarios {
-  schedule = """
-    rate=200,target=1220,attended=620-end
-    """
-
-  studio = """
-    kiln scale=C,max_temp=1260,max_rate=300
-    controller steps=6
-    managed from=20,to=1120,rate=400
-    managed from=1120,to=1260,rate=50
-    free days=tue,from=13:00,to=1:00
-    free days=thu,from=9:00,to=0:30
-    free days=sat,from=9:00,to=24:00
-    free days=sun,from=0:00,to=5:00
-    """
+  schedule = "rate=200,target=1220,attended=620-end"
+  studio = StudioFile {
+    max_temp: 1260,
+    records: [Record { from: 20, to: 1120, rate: 400 }, Record { from: 1120, to: 1260, rate: 50 }],
+    free: [
+      "days=tue,from=13:00,to=1:00",
+      "days=thu,from=9:00,to=0:30",
+      "days=sat,from=9:00,to=24:00",
+      "days=sun,from=0:00,to=5:00",
+    ],
+  }
 
   stdout = """
     Key in 1 step:
@@ -1707,14 +1603,14 @@ test "blanks around a key never change the answer" (blanks: SomeBlanks) with sce
 }
 
 test "a step that follows a comment after an unusual line break isn't dropped" with scenarios {
-  with_files("rate=100,target=600 # dry\u{2028}rate=60,target=1222,protected", scene: () => {
+  with_files("rate=100,target=600 # dry\u{2028}rate=60,target=1222,protected", small_studio, () => {
     problem = "there's an unusual line break, U+2028 (use an ordinary one, or delete it)"
     expect fit() == CommandResult { exit_code: 2, stderr: "kilnfit: glaze:1: {problem}\n" }
   })
 }
 
 test "a reader that goes away ends the tool with 141" with scenarios {
-  with_files("rate=100,target=600", scene: () => {
+  with_files("rate=100,target=600", small_studio, () => {
     process = start_command("glaze --studio studio")
     process.close_output()
     expect process.wait_for_exit(1m) == 141

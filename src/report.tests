@@ -2,6 +2,7 @@ import time
 import ./history { History, Record }
 import ./kiln { Controller }
 import ./samples { small_kiln, written }
+import ./studio_files { StudioFile }
 
 // Each begins at midnight UTC. London's clocks change 25 hours later.
 table Weekend | saturday: Int | month: Str | start: Str             | offset: Int | offset_after: Int {
@@ -95,12 +96,8 @@ test "the lengths are rounded up, and the start plus the longest is the end" (
 type Beyond = Int where 301 <= it <= 9999
 
 test "a step that's refused for its rate is said to do what it does" (rate: Beyond) {
-  studio = Studio.parse("""
-    kiln scale=C,max_temp=1260,max_rate=300,max_cooling=150
-    controller steps=3
-    free days=sat,from=9:00,to=17:00
-    """)
-
+  free: List<Text> = ["days=sat,from=9:00,to=17:00"]
+  studio = Studio.parse(StudioFile { max_temp: 1260, max_cooling: 150, steps: 3, free }.text())
   (before, target, words, limit) = each(
     ("", 21, "heats at", 300),
     ("", 20, "has a rate of", 300),

@@ -1,8 +1,10 @@
+import ./history { Record }
 import ./kiln { Controller }
 import ./parts { Part }
 import ./program { Program }
 import ./samples { FewParts, attended_key, free_settings, written }
 import ./schedule { Step }
+import ./studio_files { StudioFile }
 
 fn at(minute: Int) -> Moment { Moment.epoch() + 1m * minute }
 
@@ -87,22 +89,17 @@ type FewWindows = List<Window> where 1 <= it.size <= 3
 
 fn temperature(level: Int) -> Int { 20 + 45 * level }
 
-fn studio_of(records: [DrawnRecord], windows: [Window], has_delay_timer: Bool) -> Studio {
-  var file = "kiln scale=C,max_temp=1260,max_rate=300\ncontroller steps=5"
-  file.add(if has_delay_timer { ",delay_timer\n" } else { "\n" })
-  for record in records {
-    (from, to) = (temperature(record.from), temperature(record.to))
-    file.add("managed from={from},to={to},rate={record.rate.rate}\n")
-  }
+fn studio_of(drawn: [DrawnRecord], windows: [Window], has_delay_timer: Bool) -> Studio {
+  records = drawn.map(record => {
+    Record { from: temperature(record.from), to: temperature(record.to), rate: record.rate.rate }
+  })
 
-  for window in windows {
+  free = windows.flat_map(window => {
     (from, to) = (window.from * 60 + 20, (window.from + window.hours) % 24 * 60 + 20)
-    for settings in free_settings(window.first_day, window.first_day + window.more_days, from, to) {
-      file.add("free {settings}\n")
-    }
-  }
+    free_settings(window.first_day, window.first_day + window.more_days, from, to)
+  })
 
-  Studio.parse(file)
+  Studio.parse(StudioFile { max_temp: 1260, steps: 5, has_delay_timer, records, free }.text())
 }
 
 // Fits the steps into this many slots, or else as few more as will do.
