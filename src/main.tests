@@ -1,7 +1,7 @@
 // These tests run the real main on a simulated machine.
 import server/scenarios { CommandResult, run_command, start_command }
 import ./history { Record }
-import ./samples { FewParts, attended_key }
+import ./schedule_files { FewParts, RelativeStep, ScheduleFile, Written }
 import ./studio_files { StudioFile, always_free }
 
 // Only its limits ever get in the way, since the kiln keeps up and she's always free.
@@ -140,36 +140,26 @@ type Coarse = Int where 2 <= it <= 50   // A controller's rate_step.
 data Drawn { faster: Faster, move: Move, extra: Extra }
 type FewSteps = List<Drawn> where 1 <= it.size <= 12
 
-data Written { line: Int, rate: Int, is_ramp: Bool, target: Int, hold: Int, is_protected: Bool }
-
-// Returns a schedule's file, and what its steps mean.
-fn write_out(drawn: [Drawn], base: BaseRate) -> (Text, List<Written>) {
-  var lines = List<Text>(), steps = List<Written>(), from = 68
-  for step in drawn {
-    (rate, target) = (base + base * step.faster / 100, (from + step.move.degrees).clamp(68, 9999))
-    if step.extra is :spaced { lines.push("") }
-    (rest, hold) = match step.extra {
-      :plain | :spaced => (Text(""), 0)
-      :commented => (Text(" # ,hold=5"), 0)
-      :held(minutes) => (",hold={minutes}", Int(minutes))
-      :protected(minutes) => (",protected,hold={minutes}", Int(minutes))
+// The steps take turns at the lists of parts to attend.
+fn schedule_of(drawn: [Drawn], base: BaseRate, parts: [FewParts] = [[]]) -> ScheduleFile {
+  var steps = List<RelativeStep>()
+  for at, step in drawn {
+    plain = RelativeStep {
+      rate: base + base * step.faster / 100,
+      degrees: step.move.degrees,
+      parts: parts[at % parts.size],
     }
 
-    lines.push("rate={rate},target={target}{rest}")
-    is_protected = step.extra is :protected(_)
-    steps.push(Written {
-      line: lines.size,
-      rate,
-      is_ramp: target != from,
-      target,
-      hold,
-      is_protected,
+    steps.push(match step.extra {
+      :plain => plain
+      :commented => RelativeStep { ..plain, layout: :commented }
+      :spaced => RelativeStep { ..plain, layout: :after_blank_line }
+      :held(minutes) => RelativeStep { ..plain, hold: minutes }
+      :protected(minutes) => RelativeStep { ..plain, hold: minutes, is_protected: true }
     })
-
-    from = target
   }
 
-  (lines.join("\n"), steps)
+  ScheduleFile.of(steps, room: 68)
 }
 
 data Row {
@@ -214,13 +204,13 @@ fn expect_faithful(printed: Str, steps: [Written], slots: Int, tolerance: Int, r
     unrounded = row.rounded_from else row.rate
     expect row.rate > 0 and row.rate % rate_step == 0 and (row.rate - unrounded).abs() < rate_step
     expect row.rounded_from != row.rate
-    is_changed_by_merge = own.any(step => step.is_ramp and step.rate != unrounded)
+    is_changed_by_merge = own.any(step => step.has_ramp and step.rate != unrounded)
     for step in own {
       expect step.hold == 0 or step.target == row.target
       expect if own.size == 1 { unrounded == step.rate } else { not step.is_protected }
       expect not step.is_protected or row.rate == step.rate
-      expect not step.is_ramp or (row.rate - step.rate) * 100 <= step.rate * tolerance
-      if step.is_ramp and is_changed_by_merge {
+      expect not step.has_ramp or (row.rate - step.rate) * 100 <= step.rate * tolerance
+      if step.has_ramp and is_changed_by_merge {
         expect (unrounded - step.rate).abs() * 100 <= step.rate * tolerance
         expect (row.rate - step.rate).abs() * 100 <= step.rate * tolerance
       }
@@ -240,7 +230,7 @@ test "the table that's printed keeps the rules, read against the file" (
   coarse: Coarse,
 ) with scenarios {
   rate_step = each(1, coarse)
-  (schedule, steps) = write_out(drawn, base)
+  ScheduleFile { text: schedule, steps } = schedule_of(drawn, base)
   slots = max(steps.size - surplus, 1)
   first_tolerance = each(0, 10)
   scale = if is_fahrenheit { "F" } else { "C" }
@@ -257,7 +247,7 @@ test "the table that's printed keeps the rules, read against the file" (
     var run = fit("--tolerance {first_tolerance}"), tolerance = first_tolerance
     unkeyable = steps.first_where(step => {
       if step.is_protected { return step.rate % rate_step != 0 }
-      step.is_ramp and (rate_step - step.rate) * 100 > step.rate * first_tolerance
+      step.has_ramp and (rate_step - step.rate) * 100 > step.rate * first_tolerance
     })
 
     if unkeyable is some(step) {
@@ -296,7 +286,7 @@ test "the records never change the numbers to key in, or a refusal" (
   surplus: Surplus,
   records: FewRecords,
 ) with scenarios {
-  schedule = write_out(drawn, base).0 + "\nrate=max,target=2000"
+  schedule = schedule_of(drawn, base).text + "\nrate=max,target=2000"
   slots = max(drawn.size + 1 - surplus, 1)
   studio = StudioFile { ..unlimited_studio, steps: slots, free: always_free }
   with_files(schedule, studio, () => {
@@ -317,19 +307,11 @@ test "what she attends never changes the numbers, the warnings, the length or a 
   records: FewRecords,
   parts: SomeParts,
 ) with scenarios {
-  (schedule, steps) = write_out(drawn, base)
-  var lines = schedule.lines().map(line => Text(line)), from = 68
-  for at, step in steps {
-    key = attended_key(parts[at % parts.size], from, step.target, step.hold)
-    lines[step.line - 1] = lines[step.line - 1].replace(",target", "{key},target")
-    from = step.target
-  }
-
-  slots = max(steps.size - surplus, 1)
+  slots = max(drawn.size - surplus, 1)
   studio = StudioFile { ..unlimited_studio, steps: slots, records: records_of(records) }
-  with_files(schedule, studio, () => {
+  with_files(schedule_of(drawn, base).text, studio, () => {
     without = fit()
-    scenarios.write_file("glaze", lines.join("\n"))
+    scenarios.write_file("glaze", schedule_of(drawn, base, parts).text)
     attended = fit()
     if without.exit_code == 1 {
       expect attended == without

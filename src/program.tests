@@ -1,4 +1,5 @@
-import ./samples { small_kiln, written }
+import ./samples { small_kiln }
+import ./schedule_files { RelativeStep, ScheduleFile }
 
 // Steps are drawn from a few values, so that neighbors often can be merged, and often only just.
 table DrawnRate | rate: Int {
@@ -17,13 +18,14 @@ table Move | degrees: Int {
   down     | -30
 }
 
-table Extra | text: Str {
-  a         | ""
-  b         | ""
-  c         | ""
-  d         | ""
-  hold      | ",hold=40"
-  protected | ",protected"
+// Four rows are the same so that most steps are plain, since a hold or protection can stop a merge.
+table Extra | hold: Int? | is_protected: Bool {
+  a         | none       | false
+  b         | none       | false
+  c         | none       | false
+  d         | none       | false
+  held      | 40         | false
+  protected | none       | true
 }
 
 table DrawnRateStep | size: Int {
@@ -45,13 +47,16 @@ type FewSteps = List<Drawn> where 1 <= it.size <= 8
 type FewSlots = Int where 1 <= it <= 8
 
 fn schedule_of(drawn: [Drawn]) -> Schedule {
-  var lines = List<Text>(), target = 20
-  for step in drawn {
-    target = max(target + step.move.degrees, 20)
-    lines.push("rate={step.rate.rate},target={target}{step.extra.text}")
-  }
+  steps = drawn.map(step => RelativeStep {
+    rate: step.rate.rate,
+    degrees: step.move.degrees,
+    hold: step.extra.hold,
+    is_protected: step.extra.is_protected,
+  })
 
-  written(lines.join(" "))
+  Schedule.parse(ScheduleFile.of(steps, tight_kiln.room).text, tight_kiln) catch mistake {
+    panic("{mistake.message}")
+  }
 }
 
 // The model: whether one step at this rate could stand for these, in the words of README.md.

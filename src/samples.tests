@@ -29,40 +29,3 @@ pub fn free_settings(first_day: Int, last_day: Int, from: Int, to: Int) -> List<
   days = "{day_names[first_day % 7]}-{day_names[last_day % 7]}"
   ["days={days},from={hours_and_minutes(from)},to={hours_and_minutes(to)}"]
 }
-
-type Tenths = Int where 0 <= it <= 10  // How far along its ramp a step is.
-type FewMinutes = Int where 1 <= it <= 150
-
-pub type DrawnPart =
-  | whole
-  | at(Tenths)
-  | end
-  | between(Tenths, Tenths)
-  | to_end(Tenths)
-  | hold
-  | last(FewMinutes)
-
-pub type FewParts = List<DrawnPart> where it.size <= 3
-
-// What to add to a step's line, to attend those of the drawn parts that it has.
-pub fn attended_key(drawn: [DrawnPart], from: Int, target: Int, hold: Int) -> Text {
-  if drawn.has(:whole) { return ",attended" }
-
-  along = List.filled_by(11, tenths => from + (target - from) * tenths / 10)
-  var parts = List<Text>()
-  for part in drawn {
-    match part {
-      :whole => {}
-      :at(tenths) => parts.push("{along[tenths]}")
-      :end => parts.push("end")
-      :between(a, b) => if along[a] != along[b] {
-        parts.push("{along[min(a, b)]}-{along[max(a, b)]}")
-      }
-      :to_end(tenths) => parts.push("{along[tenths]}-end")
-      :hold => if hold > 0 { parts.push("hold") }
-      :last(minutes) => parts.push("last\t{minutes}")
-    }
-  }
-
-  if parts.is_empty() { "" } else { ",attended={parts.join("+")}" }
-}

@@ -2,8 +2,9 @@ import ./history { Record }
 import ./kiln { Controller }
 import ./parts { Part }
 import ./program { Program }
-import ./samples { FewParts, attended_key, free_settings, written }
-import ./schedule { Step }
+import ./samples { free_settings, written }
+import ./schedule { Schedule, Step }
+import ./schedule_files { FewParts, RelativeStep, ScheduleFile }
 import ./studio_files { StudioFile }
 
 fn at(minute: Int) -> Moment { Moment.epoch() + 1m * minute }
@@ -66,6 +67,7 @@ table Move | degrees: Int {
   down     | -70
 }
 
+// Three rows are the same so that most steps have no hold, since one can stop a merge.
 table Hold | minutes: Int {
   a        | 0
   b        | 0
@@ -103,16 +105,15 @@ fn studio_of(drawn: [DrawnRecord], windows: [Window], has_delay_timer: Bool) -> 
 }
 
 // Fits the steps into this many slots, or else as few more as will do.
-fn program_of(steps: [DrawnStep], slots: FewSlots, rate_step: Int, studio: Studio) -> Program {
-  var lines = List<Text>(), target = 20
-  for step in steps {
-    from = target
-    target = max(from + step.move.degrees, 20)
-    attended = attended_key(step.parts, from, target, step.hold.minutes)
-    lines.push("rate={step.rate.rate},target={target},hold={step.hold.minutes}{attended}")
-  }
+fn program_of(drawn: [DrawnStep], slots: FewSlots, rate_step: Int, studio: Studio) -> Program {
+  steps = drawn.map(step => RelativeStep {
+    rate: step.rate.rate,
+    degrees: step.move.degrees,
+    hold: step.hold.minutes,
+    parts: step.parts,
+  })
 
-  schedule = written(lines.join(" "))
+  schedule = Schedule.parse(ScheduleFile.of(steps, studio.kiln.room).text, studio.kiln)
   for count in slots..=5 {
     controller = Controller { steps: count, rate_step }
     return Program.fit(schedule, studio.kiln, controller, 10) catch _ { continue }
