@@ -1,10 +1,5 @@
 import ./fields { Mistake }
-import ./samples { free_settings }
-
-// The clocks go forward at 01:00 on 28 March 2027, and back at 02:00 on 31 October.
-fn london() -> Zone {
-  zone.parse_posix("GMT0BST,M3.5.0/1,M10.5.0") else panic("that's a zone")
-}
+import ./samples { free_settings, london }
 
 fn utc(text: Str) -> Moment { time.parse("2027-{text}:00Z") else panic("that's a time") }
 

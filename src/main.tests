@@ -1,6 +1,7 @@
 // These tests run the real main on a simulated machine.
 import server/scenarios { CommandResult, run_command, start_command }
 import ./history { Record }
+import ./samples { london_rules }
 import ./schedule_files { FewParts, RelativeStep, ScheduleFile, Written }
 import ./studio_files { StudioFile, always_free }
 
@@ -19,7 +20,7 @@ fn with_files(schedule: Str, studio: any Shown, scene: fn()) {
   scenarios.run(
     main,
     autostart: false,
-    settings: ["TZ=GMT0BST,M3.5.0/1,M10.5.0"],
+    settings: ["TZ={london_rules}"],
     files: [("glaze", schedule), ("studio", "{studio}")],
     scene,
   )

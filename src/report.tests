@@ -1,7 +1,7 @@
 import time
 import ./history { History, Record }
 import ./kiln { Controller }
-import ./samples { small_kiln, written }
+import ./samples { london, small_kiln, written }
 import ./studio_files { StudioFile }
 
 // Each begins at midnight UTC. London's clocks change 25 hours later.
@@ -46,13 +46,12 @@ test "each time that's printed can only mean the one that was found" (
 ) {
   (from, to) = (min(ends.0, ends.1), max(ends.0, ends.1))
   saturday = time.parse(weekend.start) else panic("that's a time")
-  london = zone.parse_posix("GMT0BST,M3.5.0/1,M10.5.0") else panic("that's a zone")
 
   // The attended step runs from 34 minutes 17 seconds to 42 minutes 51 seconds.
   schedule = written("rate=140,target=100 rate=140,target=120,attended rate=60,target=125")
   program = Program.fit(schedule, small_kiln, Controller { steps: 3 }, 10)
   range = Span { from: saturday + 1m * from, to: saturday + 1m * to }
-  lines = start_times([range], Timeline.of(program, History.of([])), london, :celsius).lines()
+  lines = start_times([range], Timeline.of(program, History.of([])), london(), :celsius).lines()
   [_, listed, "", suggested, attended, ending] = lines else panic("there should be six lines")
 
   start = from + min((to - from) / 2, 30)

@@ -1,4 +1,5 @@
-// A kiln, schedules and free hours for the tests of several modules.
+// A kiln, schedules, a time zone and free hours for the tests of several modules.
+import zone { Zone }
 import ./kiln { Kiln }
 import ./schedule { Schedule }
 import ./units { hours_and_minutes }
@@ -15,6 +16,11 @@ pub const small_kiln = Kiln {
 pub fn written(steps: Str) -> Schedule {
   Schedule.parse(steps.replace(" ", "\n"), small_kiln) catch mistake { panic("{mistake.message}") }
 }
+
+// The clocks go forward at 01:00 on 28 March 2027, and back at 02:00 on 31 October.
+pub const london_rules = "GMT0BST,M3.5.0/1,M10.5.0"
+
+pub fn london() -> Zone { zone.parse_posix(london_rules) else panic("that's a zone") }
 
 const day_names = ["mon", "tue", "wed", "thu", "fri", "sat", "sun"]
 

@@ -2,7 +2,7 @@ import ./history { Record }
 import ./kiln { Controller }
 import ./parts { Part }
 import ./program { Program }
-import ./samples { free_settings, written }
+import ./samples { free_settings, london, written }
 import ./schedule { Schedule, Step }
 import ./schedule_files { FewParts, RelativeStep, ScheduleFile }
 import ./studio_files { StudioFile }
@@ -202,10 +202,6 @@ table Week | monday: Str  | offset: Int | offset_after: Int {
 
 fn Week.start(self) -> Moment {
   time.parse("{@monday}T00:00:00Z") else panic("that's a time")
-}
-
-fn london() -> Zone {
-  zone.parse_posix("GMT0BST,M3.5.0/1,M10.5.0") else panic("that's a zone")
 }
 
 const day = 24 * 60
