@@ -10,6 +10,10 @@ table DrawnRate | rate: Int {
   e             | 135
 }
 
+// The table is in order, and the model tries every whole rate from its first to its last.
+const slowest_drawn = DrawnRate.a.rate
+const fastest_drawn = DrawnRate.e.rate
+
 table Move | degrees: Int {
   far_up   | 150
   up       | 40
@@ -42,6 +46,9 @@ table DrawnRateStep | size: Int {
 // Rounding often runs into these limits, and into only one of them.
 const tight_kiln = Kiln { ..small_kiln, max_rate: 140, max_cooling: 135 }
 
+// Two drawn holds can be added together, but three can't.
+const max_hold = 100
+
 data Drawn { rate: DrawnRate, move: Move, extra: Extra }
 type FewSteps = List<Drawn> where 1 <= it.size <= 8
 type FewSlots = Int where 1 <= it <= 8
@@ -70,12 +77,13 @@ fn model_allows(steps: [Step], rate: Int, tolerance: Int) -> Bool {
     and (ramps.all(step => step.target > step.from) or ramps.all(step => step.target < step.from))
     and ramps.all(step => (rate - step.rate).abs() * 100 <= step.rate * tolerance)
     and holds.all(step => step.target == last_target)
-    and steps.sum(step => Int(step.hold)) <= 100
+    and steps.sum(step => Int(step.hold)) <= max_hold
 }
 
 // The rates that she could be told to key in for these steps, slowest first.
 fn model_keyable(steps: [Step], tolerance: Int, rate_step: Int) -> List<Int> {
-  limit = if steps[steps.size - 1].target < steps[0].from { 135 } else { 140 }
+  is_cooling = steps[steps.size - 1].target < steps[0].from
+  limit = if is_cooling { tight_kiln.max_cooling } else { tight_kiln.max_rate }
   written_rates = ramp_rates(steps)
   is_one_rate = written_rates.min() == written_rates.max()
   List.filled_by(limit / rate_step, at => (at + 1) * rate_step).filter(rate => {
@@ -91,7 +99,7 @@ fn model_fits(steps: [Step], slots: Int, tolerance: Int, rate_step: Int) -> Bool
   if slots == 0 { return false }
   for end in 1..=steps.size {
     if model_keyable(steps[..end], tolerance, rate_step).is_empty() { continue }
-    for rate in 90..=135 {
+    for rate in slowest_drawn..=fastest_drawn {
       if not model_allows(steps[..end], rate, tolerance) { continue }
       if model_fits(steps[end..], slots - 1, tolerance, rate_step) { return true }
       break
@@ -109,7 +117,7 @@ test "a schedule is refused only if no merging would fit it" (
   rate_step = each(1, coarse.size)
   schedule = schedule_of(drawn)
   tolerance: Percent = each(0, 10, 25)
-  controller = Controller { steps: slots, max_hold: 100, rate_step }
+  controller = Controller { steps: slots, max_hold, rate_step }
   program = Program.fit(schedule, tight_kiln, controller, tolerance) catch refusal {
     if refusal is :no_rate(step, problem) {
       expect problem == if step.is_protected { RateProblem.protected } else { :too_slow }
@@ -146,7 +154,7 @@ test "a refusal advises the least tolerance that would do" (
 ) {
   rate_step = each(1, coarse.size)
   schedule = schedule_of(drawn)
-  controller = Controller { steps: slots, max_hold: 100, rate_step }
+  controller = Controller { steps: slots, max_hold, rate_step }
   tolerance: Percent = each(0, 10)
   _ = Program.fit(schedule, tight_kiln, controller, tolerance) catch refusal {
     if refusal is :no_rate(_, problem) {
@@ -179,8 +187,9 @@ fn ramp_rates(steps: [Step]) -> List<Int> {
   steps.filter(step => step.target != step.from).map(step => Int(step.rate))
 }
 
-fn allowed_rates(steps: [Step], tolerance: Int) -> List<Int> {
-  List.filled_by(46, above => 90 + above).filter(rate => model_allows(steps, rate, tolerance))
+fn model_merged_rates(steps: [Step], tolerance: Int) -> List<Int> {
+  rates = List.filled_by(fastest_drawn - slowest_drawn + 1, above => slowest_drawn + above)
+  rates.filter(rate => model_allows(steps, rate, tolerance))
 }
 
 // How unlike the steps are, in the words of NOTES.md.
@@ -197,7 +206,7 @@ fn model_least_unlikeness(steps: [Step], slots: Int, tolerance: Int, rate_step: 
 
   var totals = List<Int>()
   for end in 1..=steps.size {
-    if allowed_rates(steps[..end], tolerance).is_empty() { continue }
+    if model_merged_rates(steps[..end], tolerance).is_empty() { continue }
     if model_keyable(steps[..end], tolerance, rate_step).is_empty() { continue }
     rest = model_least_unlikeness(steps[end..], slots - 1, tolerance, rate_step) else continue
     totals.push(model_unlikeness(steps[..end]) + rest)
@@ -211,7 +220,7 @@ test "the steps that are merged are the most alike" (drawn: FewSteps, coarse: Dr
   schedule = schedule_of(drawn)
   tolerance: Percent = each(10, 25)
   for slots in 1..=drawn.size {
-    controller = Controller { steps: slots, max_hold: 100, rate_step }
+    controller = Controller { steps: slots, max_hold, rate_step }
     program = Program.fit(schedule, tight_kiln, controller, tolerance) catch _ { continue }
     expect program.segments.sum(segment => model_unlikeness(segment.written))
       == model_least_unlikeness(schedule.steps, slots, tolerance, rate_step)
@@ -225,7 +234,7 @@ test "a merged rate is the allowed one that's nearest the written ramps' average
   rate_step = each(1, coarse.size)
   tolerance: Percent = each(10, 25)
   for slots in 1..=drawn.size {
-    controller = Controller { steps: slots, max_hold: 100, rate_step }
+    controller = Controller { steps: slots, max_hold, rate_step }
     program = Program.fit(schedule_of(drawn), tight_kiln, controller, tolerance) catch _ {
       continue
     }
@@ -234,7 +243,8 @@ test "a merged rate is the allowed one that's nearest the written ramps' average
       // A rate's miss is how far it would go in the written time, less how far it has to.
       time = model_time(segment.written, step => step.rate)
       distance = model_time(segment.written, _ => 1)
-      misses = allowed_rates(segment.written, tolerance).map(rate => (rate * time - distance).abs())
+      misses =
+        model_merged_rates(segment.written, tolerance).map(rate => (rate * time - distance).abs())
       expect (segment.unrounded_rate * time - distance).abs() == misses.min()
     }
   }
