@@ -14,6 +14,12 @@ pub const small_studio = StudioFile {
   free: always_free,
 }
 
+// The kiln has heated at 200 and cooled at 150, and she's free at weekends.
+pub const recorded_studio = StudioFile {
+  max_temp: 1260,
+  records: [Record { from: 20, to: 1260, rate: 200 }, Record { from: 1260, to: 500, rate: 150 }],
+}
+
 // The studio is a StudioFile, or its text if the test is about how that's spelled.
 pub fn with_files(schedule: Str, studio: any Shown, scene: fn()) {
   scenarios.run(

@@ -1,6 +1,9 @@
 // Fitting a schedule into the controller's steps and the kiln's limits.
 import server/scenarios
-import /src/main { fit, paragraph, refused, small_studio, with_files }
+import /src/main {
+  expect_report, fit, monday_morning, paragraph, recorded_studio, refused, small_studio, with_files,
+}
+import /src/studio_files { StudioFile }
 
 test "a schedule that fits is printed as it was written" with scenarios {
   expected = """
@@ -46,6 +49,57 @@ test "similar steps are merged to fit, within the tolerance" with scenarios {
   })
 }
 
+test "the tolerance that's advised gets her a program" with scenarios {
+  schedule = """
+    rate=100,target=520
+    rate=130,target=1040
+    rate=60,target=1220,hold=10,protected,attended
+    """
+
+  studio = StudioFile { ..recorded_studio, steps: 2 }
+  with_files(schedule, studio, () => {
+    run = fit("--from {monday_morning} --tolerance 13")
+    expect run.exit_code == 1 and run.stdout == ""
+    expect run.stderr.ends_with("It would fit with --tolerance 14.\n")
+  })
+
+  stdout = """
+    Key in 2 steps:
+    Step  Rate °C/h  Target °C  Hold h:mm  Written on
+       1        113       1040       0:00  lines 1-2, merged from rates 100, 130
+       2         60       1220       0:10  line 3, protected
+
+    The kiln has managed all of these rates before.
+    The program runs for 12:12.
+
+    Start times that suit your free hours:
+      Fri 15 Jan 21:59 to Sat 16 Jan 05:48
+      Sat 16 Jan 21:59 to Sun 17 Jan 05:48
+
+    Suggested start: Fri 15 Jan 22:29
+      Be there for line 3: Sat 16 Jan 07:30 to 10:41
+      The program ends by Sat 16 Jan 10:41.
+
+    """
+
+  with_timer = StudioFile { ..studio, has_delay_timer: true }
+  expect_report(schedule, with_timer, stdout, from: monday_morning, tolerance: 14)
+}
+
+test "holds aren't added together if they'd pass max_hold by a minute" with scenarios {
+  schedule = """
+    rate=200,target=820,hold=90
+    rate=50,target=820,hold=30,attended=hold
+    rate=100,target=520,hold=60
+    """
+
+  with_files(schedule, StudioFile { ..recorded_studio, steps: 2, max_hold: "119" }, () => {
+    run = fit("--from {monday_morning}")
+    expect run.exit_code == 1 and run.stdout == ""
+    expect run.stderr.contains("together they hold for longer than the controller can")
+  })
+}
+
 test "a step with no ramp and no hold doesn't stop a merge" with scenarios {
   schedule = """
     rate=100,target=300
@@ -73,6 +127,12 @@ test "a step beyond a stated limit is refused" with scenarios {
 
   with_files("rate=100,target=600\n{step}", small_studio, () => {
     expect fit() == refused("line 2 {reason}")
+  })
+}
+
+test "a peak one degree above the limit is refused, and not lowered" with scenarios {
+  with_files("rate=150,target=1100\nrate=60,target=1261", recorded_studio, () => {
+    expect fit() == refused("line 2 goes to 1261°C, and the kiln's limit is 1260°C")
   })
 }
 

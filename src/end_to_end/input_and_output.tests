@@ -1,7 +1,7 @@
 // How the two files may be written, mistakes in them, and output that goes nowhere.
 import server/scenarios { CommandResult, run_command, start_command }
 import /src/history { Record }
-import /src/main { expect_report, fit, monday_morning, small_studio, with_files }
+import /src/main { expect_report, fit, monday_morning, recorded_studio, small_studio, with_files }
 import /src/studio_files { StudioFile }
 
 test "bad input is reported with its file and line" with scenarios {
@@ -11,6 +11,14 @@ test "bad input is reported with its file and line" with scenarios {
     expect run_command("bisque --studio studio")
       == CommandResult { exit_code: 2, stderr: "kilnfit: bisque: no such file or folder\n" }
     expect run_command("glaze").exit_code == 2
+  })
+}
+
+test "an unknown key is named, and gets no numbers" with scenarios {
+  with_files("rate=150,target=1100\nrate=60,target=1220,soak=10", recorded_studio, () => {
+    run = fit()
+    expect run.exit_code == 2 and run.stdout == ""
+    expect run.stderr.contains(`glaze:2: unknown key "soak"`)
   })
 }
 
@@ -159,6 +167,45 @@ test "blanks around a key never change the answer" (blanks: SomeBlanks) with sce
     scenarios.write_file("studio", with_blanks(studio, blanks))
     expect fit("--from {monday_morning}") == without
   })
+}
+
+fn with_cr_lf(file: Str) -> Text { "{file}\n".replace("\n", "\r\n") }
+
+test "lines may end with CR LF, and a key in a comment doesn't count" with scenarios {
+  // If line 1 were protected, the first two holds couldn't be merged. They come to just max_hold.
+  schedule = """
+    rate=200,target=820,hold=1h30m # soak,protected
+    rate=50,target=820,hold=30,attended=hold
+    rate=100,target=520,hold=1:00
+    """
+
+  studio = StudioFile {
+    ..recorded_studio,
+    steps: 2,
+    max_hold: "2h",
+    free: ["days=sun-mon,from=7:00,to=18:00"],
+  }
+
+  stdout = """
+    Key in 2 steps:
+    Step  Rate °C/h  Target °C  Hold h:mm  Written on
+       1        200        820       2:00  lines 1-2, merged
+       2        100        520       1:00  line 3
+
+    The kiln has managed all of these rates before.
+    The program runs for 10:00.
+
+    Start times that suit your free hours:
+      Mon 11 Jan 07:00 to 12:00
+      Sun 17 Jan 07:00 to 12:00
+
+    Suggested start: Mon 11 Jan 07:30
+      Be there for line 2, during its hold: Mon 11 Jan 13:00 to 13:30
+      The program ends by Mon 11 Jan 17:30.
+
+    """
+
+  expect_report(with_cr_lf(schedule), with_cr_lf(studio.text()), stdout, from: monday_morning)
 }
 
 test "a step that follows a comment after an unusual line break isn't dropped" with scenarios {

@@ -2,7 +2,7 @@
 import server/scenarios { CommandResult }
 import /src/history { Record }
 import /src/main {
-  expect_report, fit, monday_morning, paragraph, refused, small_studio, with_files,
+  expect_report, fit, monday_morning, paragraph, recorded_studio, refused, small_studio, with_files,
 }
 import /src/studio_files { StudioFile }
 import ./table_reader { read_row }
@@ -238,6 +238,33 @@ test "no rate is rounded to zero, or past the kiln's limit" with scenarios {
   with_files(schedule, studio, () => { expect paragraph(:numbers) == expected })
 }
 
+test "rate=max is rounded down in both directions, and timed from a cold room" with scenarios {
+  schedule = "rate=max,target=905\nrate=max,target=605,attended=end"
+  studio = StudioFile { ..recorded_studio, max_rate: 308, max_cooling: 157, room: 5, rate_step: 10 }
+  stdout = """
+    Key in 2 steps:
+    Step  Rate °C/h  Target °C  Hold h:mm  Written on
+       1        300        905       0:00  line 1, rounded from 308
+       2        150        605       0:00  line 2, rounded from 157
+
+    Compared with past firings:
+      Step 1 asks for 300°C/h. From 5 to 20°C the kiln has no record, and may be slower.
+      Step 1 asks for 300°C/h. From 20 to 905°C the kiln has been as slow as 200°C/h.
+    The program runs for 5:00, or up to 6:29 if the kiln falls behind.
+
+    Start times that suit your free hours:
+      Sat 16 Jan 07:00 to 11:31
+      Sun 17 Jan 07:00 to 11:31
+
+    Suggested start: Sat 16 Jan 07:30
+      Be there for line 2, at its end: Sat 16 Jan 12:30 to 13:59
+      The program ends by Sat 16 Jan 13:59.
+
+    """
+
+  expect_report(schedule, studio, stdout, from: monday_morning)
+}
+
 test "a ramp is rounded down if its nearest multiple is too fast, but a hold isn't" with scenarios {
   schedule = """
     rate=108,target=790,hold=10,attended=end
@@ -401,6 +428,14 @@ test "a protected step is refused if the controller doesn't take its rate" with 
   with_files("rate=100,target=600,protected\n{step},protected", studio, () => {
     reason = "line 2 is protected, so its rate of {rate}°C/h can't be rounded"
     expect fit() == refused("{reason}, and the controller only takes multiples of 20°C/h")
+  })
+}
+
+test "a protected rate isn't rounded, even within the tolerance" with scenarios {
+  studio = StudioFile { ..recorded_studio, rate_step: 10 }
+  with_files("rate=110,target=540\nrate=55,target=600,protected", studio, () => {
+    reason = "line 2 is protected, so its rate of 55°C/h can't be rounded"
+    expect fit() == refused("{reason}, and the controller only takes multiples of 10°C/h")
   })
 }
 
