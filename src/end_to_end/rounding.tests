@@ -265,6 +265,13 @@ test "rate=max is rounded down in both directions, and timed from a cold room" w
   expect_report(schedule, studio, stdout, from: monday_morning)
 }
 
+// Glass is cooled so slowly that a step of 10 is a large part of each rate.
+const annealing_studio = StudioFile {
+  max_temp: 1260,
+  rate_step: 10,
+  records: [Record { from: 20, to: 850, rate: 200 }, Record { from: 850, to: 100, rate: 300 }],
+}
+
 test "a ramp is rounded down if its nearest multiple is too fast, but a hold isn't" with scenarios {
   schedule = """
     rate=108,target=790,hold=10,attended=end
@@ -277,13 +284,7 @@ test "a ramp is rounded down if its nearest multiple is too fast, but a hold isn
     rate=37,target=310
     """
 
-  studio = StudioFile {
-    max_temp: 1260,
-    steps: 7,
-    rate_step: 10,
-    records: [Record { from: 20, to: 850, rate: 200 }, Record { from: 850, to: 100, rate: 300 }],
-  }
-
+  studio = StudioFile { ..annealing_studio, steps: 7 }
   stdout = """
     Key in 7 steps:
     Step  Rate °C/h  Target °C  Hold h:mm  Written on
@@ -319,12 +320,6 @@ test "rounding may speed a ramp up by exactly the tolerance" with scenarios {
     rate=16,target=420
     """
 
-  studio = StudioFile {
-    max_temp: 1260,
-    rate_step: 10,
-    records: [Record { from: 20, to: 850, rate: 200 }, Record { from: 850, to: 100, rate: 300 }],
-  }
-
   stdout = """
     Key in 4 steps:
     Step  Rate °C/h  Target °C  Hold h:mm  Written on
@@ -346,7 +341,7 @@ test "rounding may speed a ramp up by exactly the tolerance" with scenarios {
 
     """
 
-  expect_report(schedule, studio, stdout, from: monday_morning, tolerance: 25)
+  expect_report(schedule, annealing_studio, stdout, from: monday_morning, tolerance: 25)
 }
 
 test "with no tolerance, a ramp is only ever rounded down" with scenarios {
@@ -390,14 +385,8 @@ test "a slow ramp is refused, and not rushed at the controller's slowest rate" w
     rate=3,target=427
     """
 
-  studio = StudioFile {
-    max_temp: 1260,
-    rate_step: 10,
-    records: [Record { from: 20, to: 850, rate: 200 }, Record { from: 850, to: 100, rate: 300 }],
-  }
-
   (options, tolerance) = each(("", 10), ("--tolerance 0", 0), ("--tolerance 100", 100))
-  with_files(schedule, studio, () => {
+  with_files(schedule, annealing_studio, () => {
     slowest = "the controller's slowest rate, 10°C/h, is more than {tolerance}% faster"
     expect fit(options) == refused("line 3 has a rate of 3°C/h, and {slowest}")
   })
