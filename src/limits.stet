@@ -45,7 +45,7 @@ pub fn rate_problem(
 
   if controller.rate_step > kiln.rate_limit(step.from, step.target) { return :all_too_fast }
   if step.is_protected and step.rate % controller.rate_step != 0 { return :protected }
-  if step.degrees() > 0 and controller.rate_step * 100 > step.rate * (100 + tolerance) {
+  if step.has_ramp() and controller.rate_step * 100 > step.rate * (100 + tolerance) {
     return :too_slow
   }
 

@@ -51,19 +51,20 @@ pub fn Run.of(step: Step) -> Run {
   }
 }
 
+fn Run.has_ramp(self) -> Bool { @target != @from }
+
 // Returns the run with the step that follows it added.
 pub inline fn Run.joined(self, step: Step, limits: MergeLimits) -> Run fails Obstacle {
   if @is_protected or step.is_protected { fail Obstacle.protected }
 
   hold = @hold + step.hold
-  if step.target == step.from {
-    // A step that stays at one temperature never uses its rate.
+  if not step.has_ramp() {
     if hold > limits.max_hold { fail Obstacle.long_hold }
     return Run { ..self, hold }
   }
 
   if @hold > 0 { fail Obstacle.hold }
-  if @from == @target { return Run.of(step) }  // The steps so far do nothing.
+  if not @has_ramp() { return Run.of(step) }  // The steps so far do nothing.
   if (step.target > step.from) != (@target > @from) { fail Obstacle.turn }
 
   run = Run {
@@ -101,7 +102,7 @@ fn Run.allowed_rates(self, tolerance: Percent) -> (Int, Int) {
 // them would be alone: the tolerance only limits how much faster it gets.
 fn Run.rounding_range(self, limits: MergeLimits) -> (Int, Int) {
   limit = limits.kiln.rate_limit(@from, @target)
-  if @from == @target { return (1, limit) }
+  if not @has_ramp() { return (1, limit) }
   (lowest, highest) = @tolerated_rates(limits.tolerance)
   (if @slowest == @fastest { 1 } else { max(lowest, 1) }, min(highest, limit))
 }

@@ -50,7 +50,7 @@ fn source(written: [Step]) -> Text {
     return if first.is_protected { "line {first.line}, protected" } else { "line {first.line}" }
   }
 
-  rates = written.filter(step => step.degrees() > 0).map(step => "{step.rate}")
+  rates = written.filter(step => step.has_ramp()).map(step => "{step.rate}")
   lines = "lines {first.line}-{written[written.size - 1].line}, merged"
   if rates.size > 1 { "{lines} from rates {rates.join(", ")}" } else { lines }
 }
@@ -236,7 +236,7 @@ fn excess(step: Step, limit: Limit, studio: Studio) -> Text {
     :max_temp => "goes to {target}, and the kiln's limit is {kiln.scale.degrees(kiln.max_temp)}"
     :room => "goes to {target}, which is below the room's {kiln.scale.degrees(kiln.room)}"
     :max_rate => {
-      action = if step.degrees() == 0 { "has a rate of" } else { "heats at" }
+      action = if step.has_ramp() { "heats at" } else { "has a rate of" }
       "{action} {rate}, and the kiln's limit is {kiln.scale.per_hour(kiln.max_rate)}"
     }
     :max_cooling =>

@@ -15,6 +15,9 @@ pub data Step {
   attended: List<Part> = [],
 } where every part in attended { part.fits(from, target, hold) }
 
+// A step with no ramp stays where the kiln already is, so it never uses its rate.
+pub fn Step.has_ramp(self) -> Bool { @target != @from }
+
 pub fn Step.degrees(self) -> Temperature { (@target - @from).abs() }
 
 pub fn Step.passes(self, temperature: Temperature) -> Bool {
