@@ -5,7 +5,7 @@ import ./fields { BadValue, Fields, Line }
 
 const minutes_per_day = 24 * 60
 const minutes_per_week = 7 * minutes_per_day
-const week = 7 * 24h
+pub const week = 7 * 24h
 const a_monday = Moment.epoch() + 4 * 24h
 
 type Weekday = mon | tue | wed | thu | fri | sat | sun
@@ -69,8 +69,9 @@ fn parse_clock(text: Str) -> ClockMinute {
   fail BadValue { problem: "should be a time on the 24-hour clock, such as 18:30" }
 }
 
-// A length of real time that includes both of its ends.
-pub data Span { from: Moment, to: Moment }
+// A length of real time that includes `from` and leaves out `until`. That's why an attended moment
+// may come just as her free time begins, but not just as it ends.
+pub data Span { from: Moment, until: Moment }
 
 // The wall clock shows a free minute of the week. 1970 began three days after a Monday.
 pub spec fn FreeHours.include(self, moment: Moment, local: Zone) -> Bool {
@@ -81,12 +82,12 @@ pub spec fn FreeHours.include(self, moment: Moment, local: Zone) -> Bool {
 // No span is empty, and each ends before any later one begins.
 pub spec fn are_apart(spans: [Span]) -> Bool {
   every later, span in spans {
-    span.from < span.to and every earlier in 0..later { spans[earlier].to < span.from }
+    span.from < span.until and every earlier in 0..later { spans[earlier].until < span.from }
   }
 }
 
 pub spec fn is_in_one_of(spans: [Span], moment: Moment) -> Bool {
-  any span in spans { span.from <= moment < span.to }
+  any span in spans { span.from <= moment < span.until }
 }
 
 // Within this time of 1970, no arithmetic on a week's Moments is clamped.
@@ -94,16 +95,17 @@ const millennia = 10_000 * 366 * 24h
 
 // Returns the free parts of a period, in order, with some time away between each and the next.
 pub fn FreeHours.during(self, period: Span, local: Zone) -> List<Span> {
-  require Moment.epoch() - millennia <= period.from and period.to <= Moment.epoch() + millennia
+  require Moment.epoch() - millennia <= period.from and period.until <= Moment.epoch() + millennia
   claim are_apart(result)
   claim every moment: Moment {
-    is_in_one_of(result, moment) == (period.from <= moment < period.to and @include(moment, local))
+    is_in_one_of(result, moment)
+      == (period.from <= moment < period.until and @include(moment, local))
   }
 
-  weekly = @weekly_runs()
+  weekly_spans = @weekly_spans()
   var spans = List<Span>(), at = period.from
-  while at < period.to {
-    invariant period.from <= at and (at == period.from or at <= period.to)
+  while at < period.until {
+    invariant period.from <= at and (at == period.from or at <= period.until)
 
     // The spans so far are the free times before `at`.
     invariant every moment: Moment {
@@ -113,88 +115,97 @@ pub fn FreeHours.during(self, period: Span, local: Zone) -> List<Span> {
     // Take the rest of this week, or just the part before the clocks change.
     offset = 1s * local.offset_at(at).seconds
     monday = a_monday + (at + offset - a_monday).round_down(week) - offset
-    end = min(min(monday + week, period.to), local.next_change(at) else period.to)
+    end = min(min(monday + week, period.until), local.next_change(at) else period.until)
     prove monday <= at < end
     prove (monday.micros() + offset.micros() - a_monday.micros()).floor_mod(week.micros()) == 0
     prove every moment: Moment {
       if at <= moment < end { @include(moment, local) == @is_free[(moment - monday) / 1m] }
     }
 
-    add_runs(edit spans, weekly, monday, Span { from: at, to: end })
+    add_weekly_spans(edit spans, weekly_spans, monday, Span { from: at, until: end })
     at = end
   }
 
   spans
 }
 
-// Some free minutes in a row, counted from the start of the week.
-data Run { since: Int, until: Int }
+// A span that comes round every week, in minutes on the wall clock from the start of Monday.
+data WeeklySpan { from: Int, until: Int }
 
-spec fn are_in_one_week(runs: [Run]) -> Bool {
-  every later, run in runs {
-    0 <= run.since < run.until <= minutes_per_week
-      and every earlier in 0..later { runs[earlier].until <= run.since }
+spec fn are_in_one_week(weekly_spans: [WeeklySpan]) -> Bool {
+  every later, weekly in weekly_spans {
+    0 <= weekly.from < weekly.until <= minutes_per_week
+      and every earlier in 0..later { weekly_spans[earlier].until <= weekly.from }
   }
 }
 
-spec fn is_in_a_run(runs: [Run], minute: Int) -> Bool {
-  any run in runs { run.since <= minute < run.until }
+spec fn is_in_a_weekly_span(weekly_spans: [WeeklySpan], minute: Int) -> Bool {
+  any weekly in weekly_spans { weekly.from <= minute < weekly.until }
 }
 
-fn FreeHours.weekly_runs(self) -> List<Run> {
+fn FreeHours.weekly_spans(self) -> List<WeeklySpan> {
   claim are_in_one_week(result)
-  claim every minute in 0..minutes_per_week { is_in_a_run(result, minute) == @is_free[minute] }
+  claim every minute in 0..minutes_per_week {
+    is_in_a_weekly_span(result, minute) == @is_free[minute]
+  }
 
-  var runs = List<Run>()
+  var weekly_spans = List<WeeklySpan>()
   for minute, is_free in @is_free {
     if not is_free { continue }
-    if edit runs.last() is some(last) and last.until == minute {
+    if edit weekly_spans.last() is some(last) and last.until == minute {
       last.until = minute + 1
     } else {
-      runs.push(Run { since: minute, until: minute + 1 })
+      weekly_spans.push(WeeklySpan { from: minute, until: minute + 1 })
     }
   }
 
-  runs
+  weekly_spans
 }
 
 // Adds what falls in one part of the week that begins on this Monday.
-fn add_runs(edit spans: List<Span>, runs: [Run], monday: Moment, part: Span) {
+fn add_weekly_spans(
+  edit spans: List<Span>,
+  weekly_spans: [WeeklySpan],
+  monday: Moment,
+  part: Span,
+) {
   proved require Moment.epoch() - millennia - 2 * week <= monday <= Moment.epoch() + millennia
-  proved require are_in_one_week(runs) and monday <= part.from <= part.to <= monday + week
-  proved require are_apart(spans) and every span in spans { span.to <= part.from }
-  claim are_apart(spans) and every span in spans { span.to <= part.to }
+  proved require are_in_one_week(weekly_spans)
+    and monday <= part.from <= part.until <= monday + week
+  proved require are_apart(spans) and every span in spans { span.until <= part.from }
+  claim are_apart(spans) and every span in spans { span.until <= part.until }
   claim every moment: Moment {
     is_in_one_of(spans, moment)
       == (is_in_one_of(old spans, moment)
-        or part.from <= moment < part.to and is_in_a_run(runs, (moment - monday) / 1m))
+        or part.from <= moment < part.until
+          and is_in_a_weekly_span(weekly_spans, (moment - monday) / 1m))
   }
 
-  for at, run in runs {
+  for at, weekly in weekly_spans {
     invariant every span in spans {
-      span.to <= part.from or at > 0 and span.to <= monday + 1m * runs[at - 1].until
+      span.until <= part.from or at > 0 and span.until <= monday + 1m * weekly_spans[at - 1].until
     }
 
     span = Span {
-      from: max(monday + 1m * run.since, part.from),
-      to: min(monday + 1m * run.until, part.to),
+      from: max(monday + 1m * weekly.from, part.from),
+      until: min(monday + 1m * weekly.until, part.until),
     }
 
-    if span.from < span.to { add_span(edit spans, span) }
+    if span.from < span.until { add_span(edit spans, span) }
   }
 }
 
 fn add_span(edit spans: List<Span>, span: Span) {
-  proved require span.from < span.to
-  proved require are_apart(spans) and every earlier in spans { earlier.to <= span.from }
-  claim are_apart(spans) and every each in spans { each.to <= span.to }
+  proved require span.from < span.until
+  proved require are_apart(spans) and every earlier in spans { earlier.until <= span.from }
+  claim are_apart(spans) and every each in spans { each.until <= span.until }
   claim every moment: Moment {
     is_in_one_of(spans, moment)
-      == (is_in_one_of(old spans, moment) or span.from <= moment < span.to)
+      == (is_in_one_of(old spans, moment) or span.from <= moment < span.until)
   }
 
-  if edit spans.last() is some(last) and last.to == span.from {
-    last.to = span.to
+  if edit spans.last() is some(last) and last.until == span.from {
+    last.until = span.until
   } else {
     spans.push(span)
   }

@@ -7,9 +7,9 @@ fn hours(lines: Str) -> FreeHours { FreeHours.parse(fields.content_lines(lines))
 
 // The free spans of the three days from a time, in UTC.
 fn spans(lines: Str, from: Str) -> Text {
-  found = hours(lines).during(Span { from: utc(from), to: utc(from) + 72h }, london())
+  found = hours(lines).during(Span { from: utc(from), until: utc(from) + 72h }, london())
   found
-    .map(span => zone.format("%a %H:%M-", span.from) + zone.format("%a %H:%M", span.to))
+    .map(span => zone.format("%a %H:%M-", span.from) + zone.format("%a %H:%M", span.until))
     .join(", ")
 }
 
@@ -64,13 +64,13 @@ test "hours pass midnight only if they can't be on a 12-hour clock, and no other
     for (to, to_text) in ends {
       if from == to { continue }
       line = "days=mon,from={from_text},to={to_text}"
-      found: List<Run>? = hours(line).weekly_runs() catch _ { none }
-      expected: List<Run>? = if from < to {
-        [Run { since: from, until: to }]
+      found: List<WeeklySpan>? = hours(line).weekly_spans() catch _ { none }
+      expected: List<WeeklySpan>? = if from < to {
+        [WeeklySpan { from, until: to }]
       } else if could_be_on_a_12_hour_clock(from_text) and could_be_on_a_12_hour_clock(to_text) {
         none
       } else {
-        [Run { since: from, until: 24 * 60 + to }]
+        [WeeklySpan { from, until: 24 * 60 + to }]
       }
 
       if found != expected { misread.push(line) }
@@ -98,11 +98,11 @@ test "a time is in a span exactly when the wall clock shows a free hour" (drawn:
   windows = drawn.filter(window => window.from != window.to)
   lines = windows.flat_map(w => free_settings(Int(w.day), Int(w.day), 30 * w.from, 30 * w.to))
   (from, local) = (utc(each("03-24T10:00", "10-27T10:00")), london())
-  found = hours(lines.join("\n")).during(Span { from, to: from + week }, local)
-  for at in 1..found.size { expect found[at - 1].to < found[at].from }
+  found = hours(lines.join("\n")).during(Span { from, until: from + week }, local)
+  for at in 1..found.size { expect found[at - 1].until < found[at].from }
   for half_hours in 0..7 * 48 {
     moment = from + 30m * half_hours + 15m
     wall = local.to_local(moment)
-    expect found.any(span => span.from <= moment <= span.to) == windows.any(w => w.covers(wall))
+    expect found.any(span => span.from <= moment < span.until) == windows.any(w => w.covers(wall))
   }
 }

@@ -1,12 +1,11 @@
 // The wording of what the command prints.
 import unicode
 import zone { Zone }
-import ./free_hours { Span }
 import ./limits { Limit, RateProblem }
 import ./merging { Obstacle, Percent }
 import ./program { Program, Refusal, Segment, Shortfall }
 import ./schedule { Step }
-import ./starts { NoStart }
+import ./starts { NoStart, StartRange }
 import ./studio { Studio }
 import ./timing { Stage, Timeline }
 import ./units { Scale, hours_and_minutes }
@@ -104,7 +103,7 @@ pub fn length(timeline: Timeline) -> Text {
 }
 
 // Lists the start times, and then lays out the firing for one of the earliest.
-pub fn start_times(ranges: [Span], timeline: Timeline, local: Zone, scale: Scale) -> Text {
+pub fn start_times(ranges: [StartRange], timeline: Timeline, local: Zone, scale: Scale) -> Text {
   require ranges.size > 0
 
   // The program is said to end at the suggested start plus the longest length that's shown.
@@ -118,17 +117,14 @@ pub fn start_times(ranges: [Span], timeline: Timeline, local: Zone, scale: Scale
   }
 
   var text = "Start times that suit your free hours:\n"
-  for range in ranges { text.add("  {show_span(range, local)}\n") }
+  for range in ranges { text.add("  {show_times(range.first, range.last, local)}\n") }
 
   start = starts.suggestion(ranges[0])
   text.add("\nSuggested start: {show_time(start, local)}\n")
   for stage in timeline.stages {
-    attended = Span {
-      from: (start + stage.earliest_start).round_down(1m),
-      to: (start + stage.latest_end).round_up(1m),
-    }
-
-    text.add("  Be there for {stage_name(stage, scale)}: {show_span(attended, local)}\n")
+    arrives = (start + stage.earliest_start).round_down(1m)
+    leaves = (start + stage.latest_end).round_up(1m)
+    text.add("  Be there for {stage_name(stage, scale)}: {show_times(arrives, leaves, local)}\n")
   }
 
   text + "  The program ends by {show_time((start + timeline.latest_end).round_up(1m), local)}.\n"
@@ -153,12 +149,12 @@ fn show_time(moment: Moment, local: Zone, pattern: Str = "%a %-d %b %H:%M") -> T
   local.format(if is_repeated { "{pattern} %Z" } else { "{pattern}" }, moment)
 }
 
-fn show_span(span: Span, local: Zone) -> Text {
-  from = show_time(span.from, local)
-  if span.from == span.to { return from }
+fn show_times(first: Moment, last: Moment, local: Zone) -> Text {
+  from = show_time(first, local)
+  if first == last { return from }
 
-  is_one_day = local.to_local(span.from).date == local.to_local(span.to).date
-  to = if is_one_day { show_time(span.to, local, "%H:%M") } else { show_time(span.to, local) }
+  is_one_day = local.to_local(first).date == local.to_local(last).date
+  to = if is_one_day { show_time(last, local, "%H:%M") } else { show_time(last, local) }
   "{from} to {to}"
 }
 

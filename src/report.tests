@@ -50,7 +50,7 @@ test "each time that's printed can only mean the one that was found" (
   // The attended step runs from 34 minutes 17 seconds to 42 minutes 51 seconds.
   schedule = written("rate=140,target=100 rate=140,target=120,attended rate=60,target=125")
   program = Program.fit(schedule, small_kiln, Controller { steps: 3 }, 10)
-  range = Span { from: saturday + 1m * from, to: saturday + 1m * to }
+  range = StartRange { first: saturday + 1m * from, last: saturday + 1m * to }
   lines = start_times([range], Timeline.of(program, History.of([])), london(), :celsius).lines()
   [_, listed, "", suggested, attended, ending] = lines else panic("there should be six lines")
 
@@ -88,7 +88,7 @@ test "the lengths are rounded up, and the start plus the longest is the end" (
 
   start = time.parse("2027-01-09T07:30:00Z") else panic("that's a time")
   utc = zone.parse_posix("UTC0") else panic("that's a zone")
-  expect start_times([Span { from: start, to: start }], timeline, utc, :celsius)
+  expect start_times([StartRange { first: start, last: start }], timeline, utc, :celsius)
     .ends_with("ends by {utc.format("%a %-d %b %H:%M", start + 1m * longest)}.\n")
 }
 

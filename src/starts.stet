@@ -1,14 +1,13 @@
 // The start times that put every attended stage within the owner's free time.
 import time
 import zone { Zone }
-import ./free_hours { Span, are_apart, is_in_one_of }
+import ./free_hours { Span, are_apart, is_in_one_of, week }
 import ./studio { Studio }
 import ./timing { Stage, Timeline }
 
 // The free hours repeat each week, but a clock change can spoil a start, or put it off by an hour.
 // In this many weeks every start comes round at least twice.
 pub const search_weeks = 3
-const week = 7 * 24h
 const search_time = week * search_weeks
 
 // How far into a range the suggested start is, so that being a little early or late does no harm.
@@ -17,13 +16,16 @@ const margin = 30m
 // Without a delay timer, someone has to be there for the first minute. No line describes that.
 const pressing_start = Stage { line: 0, earliest_start: 0s, latest_end: 1m }
 
+// She may start at any whole minute from the first to the last, including both.
+pub data StartRange { first: Moment, last: Moment }
+
 pub type NoStart = never_free | past_the_calendar
 
 pub spec fn is_whole_minute(moment: Moment) -> Bool { moment.micros() % 60_000_000 == 0 }
 
 // The start is one of the times that these ranges show.
-spec fn is_offered(ranges: [Span], start: Moment) -> Bool {
-  is_whole_minute(start) and any range in ranges { range.from <= start <= range.to }
+spec fn is_offered(ranges: [StartRange], start: Moment) -> Bool {
+  is_whole_minute(start) and any range in ranges { range.first <= start <= range.last }
 }
 
 // She has to be there when a stage begins, even if it takes no time.
@@ -46,7 +48,7 @@ spec fn suits_her(start: Moment, timeline: Timeline, studio: Studio, local: Zone
 }
 
 // Returns a week's ranges of good start times, beginning with the first good one from a time.
-pub fn find(timeline: Timeline, studio: Studio, from: Moment, local: Zone) -> List<Span> {
+pub fn find(timeline: Timeline, studio: Studio, from: Moment, local: Zone) -> List<StartRange> {
   // Whichever offered time she starts at, she's free for every moment of every stage.
   claim if succeeds {
     every start: Moment {
@@ -58,7 +60,7 @@ pub fn find(timeline: Timeline, studio: Studio, from: Moment, local: Zone) -> Li
 
   claim if succeeds {
     result.size > 0 and every range in result {
-      range.from <= range.to and is_whole_minute(range.from) and is_whole_minute(range.to)
+      range.first <= range.last and is_whole_minute(range.first) and is_whole_minute(range.last)
     }
   }
 
@@ -69,7 +71,7 @@ pub fn find(timeline: Timeline, studio: Studio, from: Moment, local: Zone) -> Li
           and from <= start < from + 21 * 24h
           and suits_her(start, timeline, studio, local) {
         succeeds
-          and (is_offered(result, start) or any range in result { range.from + 168h <= start })
+          and (is_offered(result, start) or any range in result { range.first + 168h <= start })
       }
     }
   }
@@ -80,8 +82,8 @@ pub fn find(timeline: Timeline, studio: Studio, from: Moment, local: Zone) -> Li
   }
 
   // A day's slack covers the rounding of `from`, and any offset from UTC.
-  period = Span { from, to: from + search_time + timeline.latest_end + 24h }
-  if period.to > Moment.from_ms(time.max_millis) { fail NoStart.past_the_calendar }
+  period = Span { from, until: from + search_time + timeline.latest_end + 24h }
+  if period.until > Moment.from_ms(time.max_millis) { fail NoStart.past_the_calendar }
 
   var stages = timeline.stages
   if not studio.controller.has_delay_timer { stages.push(pressing_start) }
@@ -108,9 +110,9 @@ pub fn find(timeline: Timeline, studio: Studio, from: Moment, local: Zone) -> Li
 
 spec fn is_free_throughout(free: [Span], start: Moment, stage: Stage) -> Bool {
   any span in free {
-    span.from <= start + stage.earliest_start < span.to
-      and start + stage.latest_end <= span.to
-      and if stage.is_moment { start + stage.latest_end < span.to }
+    span.from <= start + stage.earliest_start < span.until
+      and start + stage.latest_end <= span.until
+      and if stage.is_moment { start + stage.latest_end < span.until }
   }
 }
 
@@ -121,7 +123,7 @@ proof fn one_span_covers(free: [Span], from: Moment, to: Moment) {
     if from <= moment < to { is_in_one_of(free, moment) }
   }
 
-  claim any span in free { span.from <= from < span.to and to <= span.to }
+  claim any span in free { span.from <= from < span.until and to <= span.until }
 }
 
 fn is_attendable(free: [Span], start: Moment, stage: Stage) -> Bool {
@@ -129,9 +131,9 @@ fn is_attendable(free: [Span], start: Moment, stage: Stage) -> Bool {
   claim if are_apart(free) and is_free_throughout(free, start, stage) { result }
 
   (begins, ends) = (start + stage.earliest_start, start + stage.latest_end)
-  at = free.partition_point(span => span.to <= begins)
+  at = free.partition_point(span => span.until <= begins)
   span = free.get(at) else return false
-  span.from <= begins and if stage.is_moment { ends < span.to } else { ends <= span.to }
+  span.from <= begins and if stage.is_moment { ends < span.until } else { ends <= span.until }
 }
 
 // Returns the candidates that suit every stage.
@@ -168,31 +170,33 @@ fn candidates(from: Moment) -> List<Moment> {
 }
 
 // Joins starts that are a minute apart.
-fn ranges(starts: [Moment]) -> List<Span> {
+fn ranges(starts: [Moment]) -> List<StartRange> {
   proved require every start in starts {
     is_whole_minute(start) and start <= Moment.from_ms(time.max_millis) + search_time
   }
 
   claim every start: Moment { is_offered(result, start) == starts.has(start) }
   claim every range in result {
-    range.from <= range.to and is_whole_minute(range.from) and is_whole_minute(range.to)
+    range.first <= range.last and is_whole_minute(range.first) and is_whole_minute(range.last)
   }
 
-  var joined = List<Span>()
+  var joined = List<StartRange>()
   for start in starts {
-    if edit joined.last() is some(last) and last.to + 1m == start {
-      last.to = start
+    if edit joined.last() is some(range) and range.last + 1m == start {
+      range.last = start
     } else {
-      joined.push(Span { from: start, to: start })
+      joined.push(StartRange { first: start, last: start })
     }
   }
 
   joined
 }
 
-pub fn suggestion(range: Span) -> Moment {
-  claim if range.from <= range.to { range.from <= result <= range.to }
-  claim if range.from <= range.to and is_whole_minute(range.from) { is_offered([range], result) }
+pub fn suggestion(range: StartRange) -> Moment {
+  claim if range.first <= range.last { range.first <= result <= range.last }
+  claim if range.first <= range.last and is_whole_minute(range.first) {
+    is_offered([range], result)
+  }
 
-  range.from + min(((range.to - range.from) / 2).round_down(1m), margin)
+  range.first + min(((range.last - range.first) / 2).round_down(1m), margin)
 }

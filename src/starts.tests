@@ -9,42 +9,44 @@ import ./studio_files { StudioFile }
 
 fn at(minute: Int) -> Moment { Moment.epoch() + 1m * minute }
 
-fn span(from: Int, to: Int) -> Span { Span { from: at(from), to: at(to) } }
+fn span(from: Int, until: Int) -> Span { Span { from: at(from), until: at(until) } }
+
+fn range(first: Int, last: Int) -> StartRange { StartRange { first: at(first), last: at(last) } }
 
 fn stage(from: Duration, to: Duration) -> Stage {
   Stage { line: 1, earliest_start: from, latest_end: to }
 }
 
-fn offered(stages: [Stage], free: [Span]) -> List<Span> {
+fn offered(stages: [Stage], free: [Span]) -> List<StartRange> {
   ranges(suitable(candidates(at(0)), stages, free))
 }
 
 test "a stage may touch both ends of the free time, but not pass them by a second" {
-  expect offered([stage(1h, 2h)], [span(100, 160)]) == [span(40, 40)]
+  expect offered([stage(1h, 2h)], [span(100, 160)]) == [range(40, 40)]
   expect offered([stage(1h, 2h + 1s)], [span(100, 160)]).is_empty()
   expect offered([stage(1h - 1s, 2h)], [span(100, 160)]).is_empty()
 }
 
 test "a moment may come as her free time begins, but not as it ends" {
-  expect offered([Stage { ..stage(1h, 1h), is_moment: true }], [span(100, 160)]) == [span(40, 99)]
+  expect offered([Stage { ..stage(1h, 1h), is_moment: true }], [span(100, 160)]) == [range(40, 99)]
   expect offered([Stage { ..stage(1h, 2h), is_moment: true }], [span(100, 160)]).is_empty()
   expect offered([Stage { ..stage(1h, 2h - 1us), is_moment: true }], [span(100, 160)])
-    == [span(40, 40)]
+    == [range(40, 40)]
 }
 
 test "a stage can't bridge a short absence" {
-  expect offered([stage(0s, 1h)], [span(0, 50), span(51, 120)]) == [span(51, 60)]
+  expect offered([stage(0s, 1h)], [span(0, 50), span(51, 120)]) == [range(51, 60)]
 }
 
 test "stages may fall in different spans, and all have to fit" {
   free = [span(0, 100), span(600, 700), span(1000, 1040), span(1620, 1700)]
-  expect offered([stage(0s, 30m), stage(10h + 15m, 11h)], free) == [span(0, 40), span(1005, 1010)]
+  expect offered([stage(0s, 30m), stage(10h + 15m, 11h)], free) == [range(0, 40), range(1005, 1010)]
 }
 
-expect offered([], []) == [span(0, 30_239)]
+expect offered([], []) == [range(0, 30_239)]
 expect offered([stage(0s, 0s)], []).is_empty()
 expect candidates(at(5) + 1s)[0] == at(6)
-expect suggestion(span(10, 21)) == at(15) and suggestion(span(10, 600)) == at(40)
+expect suggestion(range(10, 21)) == at(15) and suggestion(range(10, 600)) == at(40)
 
 // Most of these rates can be merged, and cover a degree in no whole number of microseconds. Even
 // so, the moves often add up to a whole minute, where any error in rounding shows.
@@ -193,21 +195,22 @@ fn model_attendance(program: Program, records: [DrawnRecord]) -> List<Visit> {
   attendance
 }
 
-// Each begins at midnight UTC on a Monday. London's clocks change at 01:00 UTC on the Sunday.
-table Week | monday: Str  | offset: Int | offset_after: Int {
-  winter   | "2027-01-04" | 0           | 0
-  spring   | "2027-03-22" | 0           | 60
-  autumn   | "2027-10-25" | 60          | 0
+// A week of each season, which begins at midnight UTC on a Monday. London's clocks change at 01:00
+// UTC on the Sunday.
+table Season | monday: Str  | offset: Int | offset_after: Int {
+  winter     | "2027-01-04" | 0           | 0
+  spring     | "2027-03-22" | 0           | 60
+  autumn     | "2027-10-25" | 60          | 0
 }
 
-fn Week.start(self) -> Moment {
+fn Season.start(self) -> Moment {
   time.parse("{@monday}T00:00:00Z") else panic("that's a time")
 }
 
 const day = 24 * 60
 
 // For each minute from the start of the week, how many minutes she's then home for.
-fn model_time_at_home(week: Week, windows: [Window], minutes: Size) -> List<Int> {
+fn model_time_at_home(season: Season, windows: [Window], minutes: Size) -> List<Int> {
   var on_the_clock = List.filled(7 * day, false)
   for window in windows {
     for nth in 0..=window.more_days {
@@ -218,7 +221,7 @@ fn model_time_at_home(week: Week, windows: [Window], minutes: Size) -> List<Int>
 
   var left = List.filled(minutes + 1, 0)
   for minute in reverse 0..minutes {
-    offset = if minute < 6 * day + 60 { week.offset } else { week.offset_after }
+    offset = if minute < 6 * day + 60 { season.offset } else { season.offset_after }
     if on_the_clock[(minute + offset) % (7 * day)] { left[minute] = left[minute + 1] + 1 }
   }
 
@@ -231,32 +234,32 @@ test "the starts are those at which a model of the firing finds her home" (
   records: FewRecords,
   windows: FewWindows,
   has_delay_timer: Bool,
-  week: Week,
+  season: Season,
   first_hour: Hour,
 ) {
   studio = studio_of(records, windows, has_delay_timer)
   program = program_of(steps, slots, each(1, 25), studio)
-  monday = week.start()
+  monday = season.start()
   first = day + first_hour * 60
   timeline = Timeline.of(program, studio.history)
   found = find(timeline, studio, monday + 1m * first - 1s, london()) catch :never_free { [] }
 
-  var attendance = model_attendance(program, records), expected = List<Span>()
+  var attendance = model_attendance(program, records), expected = List<StartRange>()
   expect attendance.map(visit => (visit.from, visit.to)) == timeline.stages.map(stage => {
     (stage.earliest_start / 1m, stage.latest_end.round_up(1m) / 1m)
   })
 
   if not has_delay_timer { attendance.push(Visit { from: 0, to: 1, leaves: 1 }) }
-  home_for = model_time_at_home(week, windows, first + 23 * day)
+  home_for = model_time_at_home(season, windows, first + 23 * day)
   for start in first..first + 21 * day {
     is_home = attendance.all(visit => home_for[start + visit.from] >= visit.leaves - visit.from)
     if not is_home { continue }
     moment = monday + 1m * start
-    if expected.first() is some(earliest) and moment - earliest.from >= 168h { break }
-    if edit expected.last() is some(last) and moment - last.to == 1m {
-      last.to = moment
+    if expected.first() is some(earliest) and moment - earliest.first >= 168h { break }
+    if edit expected.last() is some(latest) and moment - latest.last == 1m {
+      latest.last = moment
     } else {
-      expected.push(Span { from: moment, to: moment })
+      expected.push(StartRange { first: moment, last: moment })
     }
   }
 
@@ -265,7 +268,7 @@ test "the starts are those at which a model of the firing finds her home" (
 
 test "a firing that suits her ordinary week gets a start, even if the clocks change" (
   window: Window,
-  week: Week,
+  season: Season,
   asked_at: (Day, Hour),
   unattended_days: Day,
 ) {
@@ -274,6 +277,6 @@ test "a firing that suits her ordinary week gets a start, even if the clocks cha
   wait = "rate=60,target=80,hold={24 * unattended_days}h"
   schedule = written("{wait} rate=60,target=80,hold={window.hours}h,attended")
   program = Program.fit(schedule, studio.kiln, studio.controller, 10)
-  from = week.start() + 24h * asked_at.0 + 1h * asked_at.1
+  from = season.start() + 24h * asked_at.0 + 1h * asked_at.1
   expect find(Timeline.of(program, studio.history), studio, from, london()) succeeds
 }
