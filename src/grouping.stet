@@ -1,6 +1,7 @@
 // The search for which steps to merge.
 import ./kiln { StepCount }
-import ./merging { MergeLimits, Obstacle, Percent, Run }
+import ./limits { Limits }
+import ./merging { Obstacle, Percent, Run }
 import ./schedule { Step }
 
 // The best way found so far to divide the first few steps into some number of runs.
@@ -8,7 +9,7 @@ data Division { distortion: Duration, last_start: Size }
 
 // Divides the steps into exactly `count` runs that can each be merged, with the least distortion
 // in all. Returns where each run ends, or none if there's no way.
-pub fn best_ends(steps: [Step], count: StepCount, limits: MergeLimits) -> List<Size>? {
+pub fn best_ends(steps: [Step], count: StepCount, limits: Limits) -> List<Size>? {
   claim if result is some(ends) { ends.size == count and ends[count - 1] == steps.size }
 
   // best[end] divides steps[..end], and is keyed by the number of runs.
@@ -55,7 +56,7 @@ pub data Split { run_line: Int, line: Int, obstacle: Obstacle }
 
 // Makes each run as long as it can be, and returns what stopped it. That gives the fewest runs,
 // because any part of a run can be merged too.
-pub fn fewest_splits(steps: [Step], limits: MergeLimits) -> List<Split> {
+pub fn fewest_splits(steps: [Step], limits: Limits) -> List<Split> {
   require steps.size > 0
 
   var splits = List<Split>(), run = Run.of(steps[0]), run_line = steps[0].line
@@ -70,12 +71,13 @@ pub fn fewest_splits(steps: [Step], limits: MergeLimits) -> List<Split> {
   splits
 }
 
-// The least tolerance at which the steps would fit in `count` runs.
-pub fn tolerance_needed(steps: [Step], count: StepCount, limits: MergeLimits) -> Percent? {
+// The least tolerance at which the steps would fit in the controller.
+pub fn tolerance_needed(steps: [Step], limits: Limits) -> Percent? {
   require steps.size > 0
 
   for tolerance in 0..=100 {
-    if fewest_splits(steps, MergeLimits { ..limits, tolerance }).size < count { return tolerance }
+    splits = fewest_splits(steps, Limits { ..limits, tolerance })
+    if splits.size < limits.controller.steps { return tolerance }
   }
 
   none

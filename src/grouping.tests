@@ -1,9 +1,9 @@
-import ./samples { small_kiln, written }
-
-const limits = MergeLimits { tolerance: 10, max_hold: 600, kiln: small_kiln }
+import ./kiln { Controller }
+import ./samples { limits_of, written }
 
 fn ends(steps: Str, count: StepCount, rate_step: Int = 1) -> List<Int>? {
-  found = try best_ends(written(steps).steps, count, MergeLimits { ..limits, rate_step })
+  limits = limits_of(Controller { steps: count, rate_step })
+  found = try best_ends(written(steps).steps, count, limits)
   found.map(end => Int(end))
 }
 
@@ -27,5 +27,6 @@ expect ends(climb, 1) is none
 
 test "the tolerance that's needed may be anything up to 100" {
   steps = written("rate=1,target=30 rate=300,target=600").steps
-  expect tolerance_needed(steps, 1, limits) == 100 and tolerance_needed(steps, 2, limits) == 0
+  expect tolerance_needed(steps, limits_of(Controller { steps: 1 })) == 100
+  expect tolerance_needed(steps, limits_of(Controller { steps: 2 })) == 0
 }

@@ -6,6 +6,7 @@ import io
 import system
 import zone { Zone }
 import ./fields { Mistake }
+import ./limits { Limits }
 import ./merging { Percent }
 import ./program { Program }
 import ./report
@@ -69,25 +70,26 @@ fn run(options: Options) {
 
   // A run that succeeds has printed the numbers of the program that was fitted.
   claim if succeeds {
-    any Program.fit(_, _, _, tolerance) returned fitted {
-      tolerance == options.tolerance and any report.numbers_to_key_in(shown, _) returned numbers {
-        identical(shown, fitted) and print(numbers) returned _
-      }
+    any Program.fit(_, kept_to) returned fitted {
+      kept_to.tolerance == options.tolerance
+        and any report.numbers_to_key_in(shown, _) returned numbers {
+          identical(shown, fitted) and print(numbers) returned _
+        }
     }
   }
 
   // It's the schedule that was read that's fitted, to the kiln and the controller that were read.
-  claim before Program.fit(written, kiln, controller, _) {
+  claim before Program.fit(written, kept_to) {
     (any load<Schedule>(_, _) returned loaded { identical(written, loaded) })
       and any load<Studio>(_, _) returned place {
-        kiln == place.kiln and controller == place.controller
+        kept_to.kiln == place.kiln and kept_to.controller == place.controller
       }
   }
 
   // Starts are found for that program's own timeline, with the records and hours that were read.
   claim before starts.find(timed, place, _, _) {
     (any load<Studio>(_, _) returned loaded { identical(place, loaded) })
-      and any Program.fit(_, _, _, _) returned fitted {
+      and any Program.fit(_, _) returned fitted {
         identical(timed, Timeline.of(fitted, place.history))
       }
   }
@@ -116,8 +118,9 @@ fn run(options: Options) {
 
   studio = load(options.studio, text => Studio.parse(text))
   schedule = load(options.schedule, text => Schedule.parse(text, studio.kiln))
-  program = Program.fit(schedule, studio.kiln, studio.controller, options.tolerance) catch refusal {
-    message = "the schedule is refused: {report.reason(refusal, studio, options.tolerance)}"
+  limits = Limits { kiln: studio.kiln, controller: studio.controller, tolerance: options.tolerance }
+  program = Program.fit(schedule, limits) catch refusal {
+    message = "the schedule is refused: {report.reason(refusal, limits)}"
     fail Failure { problem: :refused, message }
   }
 

@@ -1,17 +1,11 @@
 // When neighboring steps may be merged, and the one step that then stands for them.
-import ./kiln { Controller, Kiln }
+import ./limits { Limits }
 import ./parts { Part }
 import ./rounding { is_as_near }
 import ./schedule { Step, follow_each_other }
 import ./units { Minutes, Rate, Temperature, ramp_time }
 
 pub type Percent = Int where 0 <= it <= 100
-
-pub data MergeLimits { tolerance: Percent, max_hold: Minutes, kiln: Kiln, rate_step: Rate = 1 }
-
-pub fn MergeLimits.of(kiln: Kiln, controller: Controller, tolerance: Percent) -> MergeLimits {
-  MergeLimits { tolerance, max_hold: controller.max_hold, kiln, rate_step: controller.rate_step }
-}
 
 // Why a step can't be merged with the steps before it.
 pub type Obstacle = protected | hold | turn | unlike_rates | no_multiple | long_hold
@@ -54,12 +48,12 @@ pub fn Run.of(step: Step) -> Run {
 fn Run.has_ramp(self) -> Bool { @target != @from }
 
 // Returns the run with the step that follows it added.
-pub inline fn Run.joined(self, step: Step, limits: MergeLimits) -> Run fails Obstacle {
+pub inline fn Run.joined(self, step: Step, limits: Limits) -> Run fails Obstacle {
   if @is_protected or step.is_protected { fail Obstacle.protected }
 
   hold = @hold + step.hold
   if not step.has_ramp() {
-    if hold > limits.max_hold { fail Obstacle.long_hold }
+    if hold > limits.controller.max_hold { fail Obstacle.long_hold }
     return Run { ..self, hold }
   }
 
@@ -78,10 +72,10 @@ pub inline fn Run.joined(self, step: Step, limits: MergeLimits) -> Run fails Obs
   if lowest > highest { fail Obstacle.unlike_rates }
 
   // Every allowed rate is a multiple of 1, and checking that would slow the search by a tenth.
-  if limits.rate_step == 1 { return run }
+  if limits.controller.rate_step == 1 { return run }
 
   (least, most) = run.rounding_range(limits)
-  if least.round_up(limits.rate_step) > most { fail Obstacle.no_multiple }
+  if least.round_up(limits.controller.rate_step) > most { fail Obstacle.no_multiple }
   run
 }
 
@@ -100,7 +94,7 @@ fn Run.allowed_rates(self, tolerance: Percent) -> (Int, Int) {
 // The lowest and highest that the run's rate may be once it's rounded. A run with no ramp never
 // uses its rate. If its ramps share one rate, merging changes nothing, so it's rounded as each of
 // them would be alone: the tolerance only limits how much faster it gets.
-fn Run.rounding_range(self, limits: MergeLimits) -> (Int, Int) {
+fn Run.rounding_range(self, limits: Limits) -> (Int, Int) {
   limit = limits.kiln.rate_limit(@from, @target)
   if not @has_ramp() { return (1, limit) }
   (lowest, highest) = @tolerated_rates(limits.tolerance)
@@ -143,9 +137,9 @@ pub spec fn has_rate_of_at_least(steps: [Step], rate: Int, is_cooling: Bool) -> 
 }
 
 // The step that stands for these could be keyed in at this rate.
-pub spec fn may_round_to(merged: Step, rate: Int, steps: [Step], limits: MergeLimits) -> Bool {
+pub spec fn may_round_to(merged: Step, rate: Int, steps: [Step], limits: Limits) -> Bool {
   kiln = limits.kiln
-  rate % limits.rate_step == 0
+  rate % limits.controller.rate_step == 0
     and 0 < rate <= (if merged.target >= merged.from { kiln.max_rate } else { kiln.max_cooling })
     and (ramps_are_within(steps, merged.rate, 0) or ramps_are_within(steps, rate, limits.tolerance))
     and every step in steps {
@@ -160,7 +154,7 @@ pub spec fn ramps_are_within(steps: [Step], rate: Int, tolerance: Int) -> Bool {
 }
 
 // It may round to this rate, and to no nearer one.
-pub spec fn rounds_to(merged: Step, rate: Int, steps: [Step], limits: MergeLimits) -> Bool {
+pub spec fn rounds_to(merged: Step, rate: Int, steps: [Step], limits: Limits) -> Bool {
   may_round_to(merged, rate, steps, limits) and every other: Int {
     if may_round_to(merged, other, steps, limits) { is_as_near(rate, other, merged.rate) }
   }
@@ -170,7 +164,7 @@ pub spec fn rounds_to(merged: Step, rate: Int, steps: [Step], limits: MergeLimit
 pub data Merged { step: Step, keyed_rate: Rate }
 
 // Returns the one step that stands for these.
-pub fn merge(steps: [Step], limits: MergeLimits) -> Merged fails Obstacle {
+pub fn merge(steps: [Step], limits: Limits) -> Merged fails Obstacle {
   require steps.size > 0
   proved require follow_each_other(steps)
   claim if succeeds { stands_for(result.step, steps, limits.tolerance) }
@@ -178,14 +172,14 @@ pub fn merge(steps: [Step], limits: MergeLimits) -> Merged fails Obstacle {
     has_rate_of_at_least(steps, result.step.rate, result.step.target < result.step.from)
   }
 
-  claim if succeeds and every step in steps { step.hold <= limits.max_hold } {
-    result.step.hold <= limits.max_hold
+  claim if succeeds and every step in steps { step.hold <= limits.controller.max_hold } {
+    result.step.hold <= limits.controller.max_hold
   }
 
   claim if succeeds { rounds_to(result.step, result.keyed_rate, steps, limits) }
   claim if succeeds
       and result.step.rate <= limits.kiln.rate_limit(result.step.from, result.step.target) {
-    (result.keyed_rate - result.step.rate).abs() < limits.rate_step
+    (result.keyed_rate - result.step.rate).abs() < limits.controller.rate_step
   }
 
   var run = Run.of(steps[0])
@@ -211,7 +205,7 @@ pub fn merge(steps: [Step], limits: MergeLimits) -> Merged fails Obstacle {
   (lowest, highest) = run.allowed_rates(limits.tolerance)
   rate = if lowest == highest { lowest } else { average_rate(steps).clamp(lowest, highest) }
   (least, most) = run.rounding_range(limits)
-  keyed_rate = rounding.nearest_multiple(rate, limits.rate_step, least, most)
+  keyed_rate = rounding.nearest_multiple(rate, limits.controller.rate_step, least, most)
 
   // Parts are those of a written step, so a merged one has none of its own.
   attended: List<Part> = if steps.size == 1 { steps[0].attended } else { [] }

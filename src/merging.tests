@@ -1,8 +1,9 @@
-import ./samples { small_kiln, written }
+import ./kiln { Controller }
+import ./samples { limits_of, written }
 
 // Returns the rate, the target and the hold to key in.
 fn merged(steps: Str, tolerance: Percent = 10, rate_step: Rate = 1) -> (Int, Int, Int) {
-  limits = MergeLimits { tolerance, max_hold: 120, kiln: small_kiln, rate_step }
+  limits = limits_of(Controller { steps: 1, max_hold: 120, rate_step }, tolerance: tolerance)
   Merged { step, keyed_rate } = merge(written(steps).steps, limits)
   (keyed_rate, step.target, step.hold)
 }

@@ -1,8 +1,7 @@
 // The steps to key into the controller.
 import ./grouping { Split }
-import ./kiln { Controller, Kiln }
-import ./limits { Limit, RateProblem, can_be_keyed, is_within_limits }
-import ./merging { MergeLimits, Percent, ramps_are_within, rounds_to, stands_for }
+import ./limits { Limit, Limits, RateProblem, can_be_keyed, is_within_limits, rate_problem }
+import ./merging { Percent, ramps_are_within, rounds_to, stands_for }
 import ./schedule { Schedule, Step, follow_each_other }
 import ./units { Rate }
 
@@ -22,40 +21,34 @@ pub type Refusal =
 // Why merging wasn't enough, and a tolerance at which it would be.
 pub data Shortfall { splits: List<Split>, tolerance_needed: Percent? }
 
-pub fn Program.fit(
-  schedule: Schedule,
-  kiln: Kiln,
-  controller: Controller,
-  tolerance: Percent,
-) -> Program {
-  proved require schedule.steps[0].from == kiln.room
+pub fn Program.fit(schedule: Schedule, limits: Limits) -> Program {
+  proved require schedule.steps[0].from == limits.kiln.room
 
   // The program fits the controller and keeps to the kiln's limits.
-  claim if succeeds { result.segments.size <= controller.steps }
+  claim if succeeds { result.segments.size <= limits.controller.steps }
   claim if succeeds {
-    every segment in result.segments { is_within_limits(segment.keyed, kiln, controller) }
+    every segment in result.segments { is_within_limits(segment.keyed, limits) }
   }
 
   // Steps are merged only if there are too many, and then no more of them than have to be.
   claim if succeeds {
-    result.segments.size == min(schedule.steps.size, controller.steps)
+    result.segments.size == min(schedule.steps.size, limits.controller.steps)
   }
 
   // A schedule is refused for a limit exactly when it breaks one, and the step that's named does.
   claim (fails Refusal.beyond_limit(_, _))
-    == any step in schedule.steps { not is_within_limits(step, kiln, controller) }
+    == any step in schedule.steps { not is_within_limits(step, limits) }
   claim if fails Refusal.beyond_limit(step, _) {
-    schedule.steps.has(step) and not is_within_limits(step, kiln, controller)
+    schedule.steps.has(step) and not is_within_limits(step, limits)
   }
 
   // Otherwise, it's refused for `rate_step` exactly when there's a step that no rate will do for.
-  claim if every step in schedule.steps { is_within_limits(step, kiln, controller) } {
-    (fails Refusal.no_rate(_, _))
-      == any step in schedule.steps { not can_be_keyed(step, kiln, controller, tolerance) }
+  claim if every step in schedule.steps { is_within_limits(step, limits) } {
+    (fails Refusal.no_rate(_, _)) == any step in schedule.steps { not can_be_keyed(step, limits) }
   }
 
   claim if fails Refusal.no_rate(step, _) {
-    schedule.steps.has(step) and not can_be_keyed(step, kiln, controller, tolerance)
+    schedule.steps.has(step) and not can_be_keyed(step, limits)
   }
 
   // Every written step is there once, in order, and is changed no more than a merge may.
@@ -64,29 +57,24 @@ pub fn Program.fit(
   }
 
   claim if succeeds {
-    every segment in result.segments { stands_for(segment.unrounded(), segment.written, tolerance) }
+    every segment in result.segments {
+      stands_for(segment.unrounded(), segment.written, limits.tolerance)
+    }
   }
 
   // The controller takes every rate. None is moved by a whole `rate_step`, so one that it already
   // takes is left alone, and with a step of 1 they all are.
   claim if succeeds {
     every segment in result.segments {
-      segment.keyed.rate % controller.rate_step == 0
-        and (segment.keyed.rate - segment.unrounded_rate).abs() < controller.rate_step
+      segment.keyed.rate % limits.controller.rate_step == 0
+        and (segment.keyed.rate - segment.unrounded_rate).abs() < limits.controller.rate_step
     }
   }
 
   // Each is the nearest that the kiln's limit and the tolerance allow.
-  spec stated = MergeLimits {
-    tolerance,
-    max_hold: controller.max_hold,
-    kiln,
-    rate_step: controller.rate_step,
-  }
-
   claim if succeeds {
     every segment in result.segments {
-      rounds_to(segment.unrounded(), segment.keyed.rate, segment.written, stated)
+      rounds_to(segment.unrounded(), segment.keyed.rate, segment.written, limits)
     }
   }
 
@@ -95,7 +83,7 @@ pub fn Program.fit(
   claim if succeeds {
     every segment in result.segments {
       ramps_are_within(segment.written, segment.unrounded_rate, 0)
-        or ramps_are_within(segment.written, segment.keyed.rate, tolerance)
+        or ramps_are_within(segment.written, segment.keyed.rate, limits.tolerance)
     }
   }
 
@@ -104,14 +92,14 @@ pub fn Program.fit(
   claim if succeeds {
     every segment in result.segments {
       every step in segment.written {
-        step.target == step.from or segment.keyed.rate * 100 <= step.rate * (100 + tolerance)
+        step.target == step.from or segment.keyed.rate * 100 <= step.rate * (100 + limits.tolerance)
       }
     }
   }
 
   // Each segment's `from` is where the controller really is when it gets there.
   claim if succeeds {
-    result.segments[0].keyed.from == kiln.room and are_connected(result.segments)
+    result.segments[0].keyed.from == limits.kiln.room and are_connected(result.segments)
   }
 
   // A protected step is keyed in as it was written.
@@ -138,23 +126,18 @@ pub fn Program.fit(
 
   steps = schedule.steps
   for step in steps {
-    if limits.broken_limit(step, kiln, controller) is some(limit) {
-      fail Refusal.beyond_limit(step, limit)
-    }
+    if limits.broken_by(step) is some(limit) { fail Refusal.beyond_limit(step, limit) }
   }
 
   for step in steps {
-    if limits.rate_problem(step, kiln, controller, tolerance) is some(problem) {
-      fail Refusal.no_rate(step, problem)
-    }
+    if rate_problem(step, limits) is some(problem) { fail Refusal.no_rate(step, problem) }
   }
 
   // Every slot is used, so that nothing is merged that doesn't have to be.
-  merge_limits = MergeLimits.of(kiln, controller, tolerance)
-  ends = grouping.best_ends(steps, min(steps.size, controller.steps), merge_limits)
+  ends = grouping.best_ends(steps, min(steps.size, limits.controller.steps), limits)
     else fail Refusal.too_many_steps(Shortfall {
-      splits: grouping.fewest_splits(steps, merge_limits),
-      tolerance_needed: grouping.tolerance_needed(steps, controller.steps, merge_limits),
+      splits: grouping.fewest_splits(steps, limits),
+      tolerance_needed: grouping.tolerance_needed(steps, limits),
     })
 
   var segments = List<Segment>(), start = 0
@@ -163,7 +146,7 @@ pub fn Program.fit(
     invariant segments.flat_map(segment => segment.written) == steps[..start]
 
     invariant if index > 0 {
-      segments[0].keyed.from == kiln.room
+      segments[0].keyed.from == limits.kiln.room
         and segments[index - 1].keyed.target == steps[start - 1].target
     }
 
@@ -177,30 +160,25 @@ pub fn Program.fit(
       any segment in segments { segment.keyed.target >= step.target }
     }
 
-    segments.push(Segment.of(steps[start..end], kiln, controller, tolerance))
+    segments.push(Segment.of(steps[start..end], limits))
     start = end
   }
 
   Program { segments }
 }
 
-fn Segment.of(written: [Step], kiln: Kiln, controller: Controller, tolerance: Percent) -> Segment {
+fn Segment.of(written: [Step], limits: Limits) -> Segment {
   proved require follow_each_other(written)
-  proved require every step in written { is_within_limits(step, kiln, controller) }
-  proved require every step in written { can_be_keyed(step, kiln, controller, tolerance) }
-  claim result.written == written and stands_for(result.unrounded(), written, tolerance)
-  claim is_within_limits(result.keyed, kiln, controller)
-  claim rounds_to(
-    result.unrounded(),
-    result.keyed.rate,
-    written,
-    MergeLimits.of(kiln, controller, tolerance),
-  )
-  claim (result.keyed.rate - result.unrounded_rate).abs() < controller.rate_step
+  proved require every step in written { is_within_limits(step, limits) }
+  proved require every step in written { can_be_keyed(step, limits) }
+  claim result.written == written and stands_for(result.unrounded(), written, limits.tolerance)
+  claim is_within_limits(result.keyed, limits)
+  claim rounds_to(result.unrounded(), result.keyed.rate, written, limits)
+  claim (result.keyed.rate - result.unrounded_rate).abs() < limits.controller.rate_step
   claim every step in written { not step.is_protected or result.keyed == step }
   claim every step in written { step.target <= max(result.keyed.from, result.keyed.target) }
 
-  merged = merging.merge(written, MergeLimits.of(kiln, controller, tolerance)) catch _ {
+  merged = merging.merge(written, limits) catch _ {
     panic("the search only groups steps that can be merged")
   }
 

@@ -1,3 +1,5 @@
+import ./kiln { Controller, Kiln }
+import ./merging { Percent }
 import ./samples { small_kiln }
 import ./schedule_files { RelativeStep, ScheduleFile }
 
@@ -52,6 +54,11 @@ const max_hold = 100
 data Drawn { rate: DrawnRate, move: Move, extra: Extra }
 type FewSteps = List<Drawn> where 1 <= it.size <= 8
 type FewSlots = Int where 1 <= it <= 8
+
+fn tight_limits(slots: FewSlots, tolerance: Percent, rate_step: Rate) -> Limits {
+  controller = Controller { steps: slots, max_hold, rate_step }
+  Limits { kiln: tight_kiln, controller, tolerance }
+}
 
 fn schedule_of(drawn: [Drawn]) -> Schedule {
   steps = drawn.map(step => RelativeStep {
@@ -117,8 +124,8 @@ test "a schedule is refused only if no merging would fit it" (
   rate_step = each(1, coarse.size)
   schedule = schedule_of(drawn)
   tolerance: Percent = each(0, 10, 25)
-  controller = Controller { steps: slots, max_hold, rate_step }
-  program = Program.fit(schedule, tight_kiln, controller, tolerance) catch refusal {
+  limits = tight_limits(slots, tolerance, rate_step)
+  program = Program.fit(schedule, limits) catch refusal {
     if refusal is :no_rate(step, problem) {
       expect problem == if step.is_protected { RateProblem.protected } else { :too_slow }
       expect model_keyable([step], tolerance, rate_step).is_empty()
@@ -154,9 +161,9 @@ test "a refusal advises the least tolerance that would do" (
 ) {
   rate_step = each(1, coarse.size)
   schedule = schedule_of(drawn)
-  controller = Controller { steps: slots, max_hold, rate_step }
   tolerance: Percent = each(0, 10)
-  _ = Program.fit(schedule, tight_kiln, controller, tolerance) catch refusal {
+  limits = tight_limits(slots, tolerance, rate_step)
+  _ = Program.fit(schedule, limits) catch refusal {
     if refusal is :no_rate(_, problem) {
       // Only a ramp that's too slow can be helped by more tolerance.
       most = if problem is :too_slow { tolerance } else { 100 }
@@ -166,7 +173,7 @@ test "a refusal advises the least tolerance that would do" (
 
     :too_many_steps(shortfall) = refusal else panic("every drawn step is within the limits")
     if shortfall.tolerance_needed is some(needed) {
-      expect Program.fit(schedule, tight_kiln, controller, needed) succeeds
+      expect Program.fit(schedule, Limits { ..limits, tolerance: needed }) succeeds
       expect not model_fits(schedule.steps, slots, needed - 1, rate_step)
     } else {
       expect not model_fits(schedule.steps, slots, 100, rate_step)
@@ -220,8 +227,8 @@ test "the steps that are merged are the most alike" (drawn: FewSteps, coarse: Dr
   schedule = schedule_of(drawn)
   tolerance: Percent = each(10, 25)
   for slots in 1..=drawn.size {
-    controller = Controller { steps: slots, max_hold, rate_step }
-    program = Program.fit(schedule, tight_kiln, controller, tolerance) catch _ { continue }
+    limits = tight_limits(slots, tolerance, rate_step)
+    program = Program.fit(schedule, limits) catch _ { continue }
     expect program.segments.sum(segment => model_unlikeness(segment.written))
       == model_least_unlikeness(schedule.steps, slots, tolerance, rate_step)
   }
@@ -234,11 +241,8 @@ test "a merged rate is the allowed one that's nearest the written ramps' average
   rate_step = each(1, coarse.size)
   tolerance: Percent = each(10, 25)
   for slots in 1..=drawn.size {
-    controller = Controller { steps: slots, max_hold, rate_step }
-    program = Program.fit(schedule_of(drawn), tight_kiln, controller, tolerance) catch _ {
-      continue
-    }
-
+    limits = tight_limits(slots, tolerance, rate_step)
+    program = Program.fit(schedule_of(drawn), limits) catch _ { continue }
     for segment in program.segments {
       // A rate's miss is how far it would go in the written time, less how far it has to.
       time = model_time(segment.written, step => step.rate)

@@ -1,8 +1,8 @@
 // The wording of what the command prints.
 import unicode
 import zone { Zone }
-import ./limits { Limit, RateProblem }
-import ./merging { Obstacle, Percent }
+import ./limits { Limit, Limits, RateProblem }
+import ./merging { Obstacle }
 import ./program { Program, Refusal, Segment, Shortfall }
 import ./schedule { Step }
 import ./starts { NoStart, StartRange }
@@ -176,18 +176,18 @@ pub fn why_no_start(no_start: NoStart, timeline: Timeline, studio: Studio) -> Te
   text
 }
 
-pub fn reason(refusal: Refusal, studio: Studio, tolerance: Percent) -> Text {
+pub fn reason(refusal: Refusal, limits: Limits) -> Text {
   match refusal {
-    :beyond_limit(step, limit) => "line {step.line} {excess(step, limit, studio)}"
-    :no_rate(step, problem) => "line {step.line} {why_no_rate(step, problem, studio, tolerance)}"
-    :too_many_steps(shortfall) => why_too_long(shortfall, studio, tolerance)
+    :beyond_limit(step, limit) => "line {step.line} {excess(step, limit, limits)}"
+    :no_rate(step, problem) => "line {step.line} {why_no_rate(step, problem, limits)}"
+    :too_many_steps(shortfall) => why_too_long(shortfall, limits)
   }
 }
 
-fn why_no_rate(step: Step, problem: RateProblem, studio: Studio, tolerance: Percent) -> Text {
-  kiln = studio.kiln
+fn why_no_rate(step: Step, problem: RateProblem, limits: Limits) -> Text {
+  kiln = limits.kiln
   rate = kiln.scale.per_hour(step.rate)
-  rate_step = kiln.scale.per_hour(studio.controller.rate_step)
+  rate_step = kiln.scale.per_hour(limits.controller.rate_step)
   multiples = "the controller only takes multiples of {rate_step}"
   match problem {
     :all_too_fast => {
@@ -197,14 +197,14 @@ fn why_no_rate(step: Step, problem: RateProblem, studio: Studio, tolerance: Perc
     :protected => "is protected, so its rate of {rate} can't be rounded, and {multiples}"
     :too_slow => {
       slowest = "the controller's slowest rate, {rate_step}"
-      "has a rate of {rate}, and {slowest}, is more than {tolerance}% faster"
+      "has a rate of {rate}, and {slowest}, is more than {limits.tolerance}% faster"
     }
   }
 }
 
-fn why_too_long(shortfall: Shortfall, studio: Studio, tolerance: Percent) -> Text {
-  var text = "merging within {tolerance}% still leaves {shortfall.splits.size + 1} steps, "
-  text.add("and the controller holds {studio.controller.steps}")
+fn why_too_long(shortfall: Shortfall, limits: Limits) -> Text {
+  var text = "merging within {limits.tolerance}% still leaves {shortfall.splits.size + 1} steps, "
+  text.add("and the controller holds {limits.controller.steps}")
   for split in shortfall.splits {
     text.add("\n  line {split.line} can't join the step from line {split.run_line}: ")
     text.add(explanation(split.obstacle))
@@ -225,8 +225,8 @@ table explanation(obstacle: Obstacle) -> Str {
   :long_hold    => "together they hold for longer than the controller can"
 }
 
-fn excess(step: Step, limit: Limit, studio: Studio) -> Text {
-  kiln = studio.kiln
+fn excess(step: Step, limit: Limit, limits: Limits) -> Text {
+  kiln = limits.kiln
   (target, rate) = (kiln.scale.degrees(step.target), kiln.scale.per_hour(step.rate))
   match limit {
     :max_temp => "goes to {target}, and the kiln's limit is {kiln.scale.degrees(kiln.max_temp)}"
@@ -238,7 +238,7 @@ fn excess(step: Step, limit: Limit, studio: Studio) -> Text {
     :max_cooling =>
       "cools at {rate}, and the kiln's limit is {kiln.scale.per_hour(kiln.max_cooling)}"
     :max_hold => {
-      longest = hours_and_minutes(studio.controller.max_hold)
+      longest = hours_and_minutes(limits.controller.max_hold)
       "holds for {hours_and_minutes(step.hold)}, and the controller's limit is {longest}"
     }
   }

@@ -1,8 +1,7 @@
 import time
 import ./history { History, Record }
 import ./kiln { Controller }
-import ./samples { london, small_kiln, written }
-import ./studio_files { StudioFile }
+import ./samples { limits_of, london, written }
 
 // Each begins at midnight UTC. London's clocks change 25 hours later.
 table Weekend | saturday: Int | month: Str | start: Str             | offset: Int | offset_after: Int {
@@ -49,7 +48,7 @@ test "each time that's printed can only mean the one that was found" (
 
   // The attended step runs from 34 minutes 17 seconds to 42 minutes 51 seconds.
   schedule = written("rate=140,target=100 rate=140,target=120,attended rate=60,target=125")
-  program = Program.fit(schedule, small_kiln, Controller { steps: 3 }, 10)
+  program = Program.fit(schedule, limits_of(Controller { steps: 3 }))
   range = StartRange { first: saturday + 1m * from, last: saturday + 1m * to }
   lines = start_times([range], Timeline.of(program, History.of([])), london(), :celsius).lines()
   [_, listed, "", suggested, attended, ending] = lines else panic("there should be six lines")
@@ -76,7 +75,7 @@ test "the lengths are rounded up, and the start plus the longest is the end" (
   degrees: Climb,
 ) {
   schedule = written("rate={rate},target={20 + degrees}")
-  program = Program.fit(schedule, small_kiln, Controller { steps: 1 }, 10)
+  program = Program.fit(schedule, limits_of(Controller { steps: 1 }))
   timeline = Timeline.of(program, History.of([Record { from: 20, to: 1260, rate: recorded }]))
   lengths = length(timeline)
     .words()
@@ -95,8 +94,7 @@ test "the lengths are rounded up, and the start plus the longest is the end" (
 type Beyond = Int where 301 <= it <= 9999
 
 test "a step that's refused for its rate is said to do what it does" (rate: Beyond) {
-  free: List<Text> = ["days=sat,from=9:00,to=17:00"]
-  studio = Studio.parse(StudioFile { max_temp: 1260, max_cooling: 150, steps: 3, free }.text())
+  limits = limits_of(Controller { steps: 3 })
   (before, target, words, limit) = each(
     ("", 21, "heats at", 300),
     ("", 20, "has a rate of", 300),
@@ -107,8 +105,8 @@ test "a step that's refused for its rate is said to do what it does" (rate: Beyo
   )
 
   schedule = written("{before} rate={rate},target={target}{each("", ",hold=20")}")
-  _ = Program.fit(schedule, studio.kiln, studio.controller, 10) catch refusal {
-    expect reason(refusal, studio, 10)
+  _ = Program.fit(schedule, limits) catch refusal {
+    expect reason(refusal, limits)
       .ends_with(" {words} {rate}°C/h, and the kiln's limit is {limit}°C/h")
     return
   }

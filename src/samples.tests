@@ -1,6 +1,8 @@
 // A kiln, schedules, a time zone and free hours for the tests of several modules.
 import zone { Zone }
-import ./kiln { Kiln }
+import ./kiln { Controller, Kiln }
+import ./limits { Limits }
+import ./merging { Percent }
 import ./schedule { Schedule }
 import ./units { hours_and_minutes }
 
@@ -10,6 +12,14 @@ pub const small_kiln = Kiln {
   max_temp: 1260,
   max_rate: 300,
   max_cooling: 150,
+}
+
+pub fn limits_of(
+  controller: Controller,
+  kiln: Kiln = small_kiln,
+  tolerance: Percent = 10,
+) -> Limits {
+  Limits { kiln, controller, tolerance }
 }
 
 // Reads a schedule that has a space between its steps.

@@ -2,7 +2,7 @@ import ./history { Record }
 import ./kiln { Controller }
 import ./parts { Part }
 import ./program { Program }
-import ./samples { free_settings, london, written }
+import ./samples { free_settings, limits_of, london, written }
 import ./schedule { Schedule, Step }
 import ./schedule_files { FewParts, RelativeStep, ScheduleFile }
 import ./studio_files { StudioFile }
@@ -118,7 +118,7 @@ fn program_of(drawn: [DrawnStep], slots: FewSlots, rate_step: Int, studio: Studi
   schedule = Schedule.parse(ScheduleFile.of(steps, studio.kiln.room).text, studio.kiln)
   for count in slots..=5 {
     controller = Controller { steps: count, rate_step }
-    return Program.fit(schedule, studio.kiln, controller, 10) catch _ { continue }
+    return Program.fit(schedule, limits_of(controller, studio.kiln)) catch _ { continue }
   }
 
   panic("five steps fit in five slots")
@@ -276,7 +276,7 @@ test "a firing that suits her ordinary week gets a start, even if the clocks cha
   studio = studio_of([], [Window { ..window, more_days: 0 }], has_delay_timer: true)
   wait = "rate=60,target=80,hold={24 * unattended_days}h"
   schedule = written("{wait} rate=60,target=80,hold={window.hours}h,attended")
-  program = Program.fit(schedule, studio.kiln, studio.controller, 10)
+  program = Program.fit(schedule, limits_of(studio.controller, studio.kiln))
   from = season.start() + 24h * asked_at.0 + 1h * asked_at.1
   expect find(Timeline.of(program, studio.history), studio, from, london()) succeeds
 }

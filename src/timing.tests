@@ -1,9 +1,9 @@
 import ./history { Record }
 import ./kiln { Controller, StepCount }
-import ./samples { small_kiln, written }
+import ./samples { limits_of, written }
 
 fn timeline(steps: Str, slots: StepCount = 8, records: [Record] = []) -> Timeline {
-  program = Program.fit(written(steps), small_kiln, Controller { steps: slots }, 10)
+  program = Program.fit(written(steps), limits_of(Controller { steps: slots }))
   Timeline.of(program, History.of(records))
 }
 
