@@ -1,8 +1,9 @@
 // The search for which steps to merge.
 import ./kiln { StepCount }
 import ./limits { Limits }
-import ./merging { Obstacle, Percent, Run }
+import ./merging { Obstacle, Run }
 import ./schedule { Step }
+import ./tolerance { Percent }
 
 // The best way found so far to divide the first few steps into some number of runs.
 data Division { distortion: Duration, last_start: Size }

@@ -1,7 +1,7 @@
 // What a program has to keep to, and whether a written step does.
 import ./kiln { Controller, Kiln }
-import ./merging { Percent }
 import ./schedule { Step }
+import ./tolerance { Percent }
 
 // All that the fitting goes by. The records and the free hours are left out, so that they can't
 // change the numbers to key in.

@@ -7,13 +7,13 @@ import system
 import zone { Zone }
 import ./fields { Mistake }
 import ./limits { Limits }
-import ./merging { Percent }
 import ./program { Program }
 import ./report
 import ./schedule { Schedule }
 import ./starts
 import ./studio { Studio }
 import ./timing { Timeline }
+import ./tolerance { Percent }
 
 // Fits a firing schedule into a kiln's controller, and finds when to start it.
 data Options {

@@ -3,9 +3,8 @@ import ./limits { Limits }
 import ./parts { Part }
 import ./rounding { is_as_near }
 import ./schedule { Step, follow_each_other }
+import ./tolerance { Percent, WrittenRates, ramps_are_within, rates_within_tolerance }
 import ./units { Minutes, Rate, Temperature, ramp_time }
-
-pub type Percent = Int where 0 <= it <= 100
 
 // Why a step can't be merged with the steps before it.
 pub type Obstacle = protected | hold | turn | unlike_rates | no_multiple | long_hold
@@ -15,8 +14,7 @@ pub type Run {
   from: Temperature,
   target: Temperature,
   hold: Minutes,
-  slowest: Rate,
-  fastest: Rate,
+  rates: WrittenRates,  // With no ramp, this has just the first step's rate.
   is_protected: Bool,
 }
 
@@ -30,7 +28,7 @@ spec fn Run.summarizes(self, steps: [Step]) -> Bool {
       (steps.size == 1 or not step.is_protected)
         and (step.hold == 0 or @hold > 0 and step.target == @target)
         and lies_along(step, @from, @target)
-        and (step.target == step.from or @slowest <= step.rate <= @fastest)
+        and (step.target == step.from or @rates.slowest <= step.rate <= @rates.fastest)
     }
 }
 
@@ -39,8 +37,7 @@ pub fn Run.of(step: Step) -> Run {
     from: step.from,
     target: step.target,
     hold: step.hold,
-    slowest: step.rate,
-    fastest: step.rate,
+    rates: WrittenRates.of(step.rate),
     is_protected: step.is_protected,
   }
 }
@@ -61,51 +58,40 @@ pub inline fn Run.joined(self, step: Step, limits: Limits) -> Run fails Obstacle
   if not @has_ramp() { return Run.of(step) }  // The steps so far do nothing.
   if (step.target > step.from) != (@target > @from) { fail Obstacle.turn }
 
-  run = Run {
-    ..Run.of(step),
-    from: @from,
-    slowest: min(@slowest, step.rate),
-    fastest: max(@fastest, step.rate),
-  }
-
-  (lowest, highest) = run.allowed_rates(limits.tolerance)
+  run = Run { ..Run.of(step), from: @from, rates: @rates.including(step.rate) }
+  (lowest, highest) = rates_to_merge_at(run.rates, limits.tolerance)
   if lowest > highest { fail Obstacle.unlike_rates }
 
   // Every allowed rate is a multiple of 1, and checking that would slow the search by a tenth.
   if limits.controller.rate_step == 1 { return run }
 
-  (least, most) = run.rounding_range(limits)
+  (least, most) = run.rates_to_round_to(limits)
   if least.round_up(limits.controller.rate_step) > most { fail Obstacle.no_multiple }
   run
 }
 
-// The lowest and highest rates that are within tolerance of every ramp in the run.
-fn Run.tolerated_rates(self, tolerance: Percent) -> (Int, Int) {
-  ((@fastest * (100 - tolerance)).ceil_div(100), @slowest * (100 + tolerance) / 100)
-}
-
-// Those of them that aren't outside the written rates, so a merge can't break a limit that they
-// kept.
-fn Run.allowed_rates(self, tolerance: Percent) -> (Int, Int) {
-  (lowest, highest) = @tolerated_rates(tolerance)
-  (max(lowest, @slowest), min(highest, @fastest))
+// The lowest and highest rates that a merged ramp may have before it's rounded. They aren't outside
+// the written rates, so a merge can't break a limit that those kept.
+fn rates_to_merge_at(written: WrittenRates, tolerance: Percent) -> (Int, Int) {
+  (lowest, highest) = rates_within_tolerance(written, tolerance)
+  (max(lowest, written.slowest), min(highest, written.fastest))
 }
 
 // The lowest and highest that the run's rate may be once it's rounded. A run with no ramp never
 // uses its rate. If its ramps share one rate, merging changes nothing, so it's rounded as each of
 // them would be alone: the tolerance only limits how much faster it gets.
-fn Run.rounding_range(self, limits: Limits) -> (Int, Int) {
+fn Run.rates_to_round_to(self, limits: Limits) -> (Int, Int) {
   limit = limits.kiln.rate_limit(@from, @target)
   if not @has_ramp() { return (1, limit) }
-  (lowest, highest) = @tolerated_rates(limits.tolerance)
-  (if @slowest == @fastest { 1 } else { max(lowest, 1) }, min(highest, limit))
+  (lowest, highest) = rates_within_tolerance(@rates, limits.tolerance)
+  (if @rates.slowest == @rates.fastest { 1 } else { max(lowest, 1) }, min(highest, limit))
 }
 
 // How much a merge would bend the schedule: the time between firing the whole ramp at its slowest
 // written rate and at its fastest.
 pub fn Run.distortion(self) -> Duration {
   degrees = (@target - @from).abs()
-  ramp_time(degrees, @slowest) - ramp_time(degrees, @fastest)
+  ramp_time(degrees, @rates.slowest) - ramp_time(degrees, @rates.fastest)
 }
 
 // What a merge owes to the written steps.
@@ -147,12 +133,6 @@ pub spec fn may_round_to(merged: Step, rate: Int, steps: [Step], limits: Limits)
     }
 }
 
-pub spec fn ramps_are_within(steps: [Step], rate: Int, tolerance: Int) -> Bool {
-  every step in steps {
-    step.target == step.from or (rate - step.rate).abs() * 100 <= step.rate * tolerance
-  }
-}
-
 // It may round to this rate, and to no nearer one.
 pub spec fn rounds_to(merged: Step, rate: Int, steps: [Step], limits: Limits) -> Bool {
   may_round_to(merged, rate, steps, limits) and every other: Int {
@@ -187,24 +167,25 @@ pub fn merge(steps: [Step], limits: Limits) -> Merged fails Obstacle {
     invariant run.summarizes(steps[..at])
 
     // Some rate is always allowed, so there's a range to clamp the average to.
-    invariant run.allowed_rates(limits.tolerance).0 <= run.allowed_rates(limits.tolerance).1
-    invariant has_rate_of_at_least(steps, run.fastest, run.target < run.from)
+    invariant rates_to_merge_at(run.rates, limits.tolerance).0
+      <= rates_to_merge_at(run.rates, limits.tolerance).1
+    invariant has_rate_of_at_least(steps, run.rates.fastest, run.target < run.from)
 
     // The slowest and the fastest are rates that were written for ramps, if there are any.
     invariant if run.from == run.target {
-      run.slowest == run.fastest
+      run.rates.slowest == run.rates.fastest
     } else {
-      (any step in steps[..at] { step.target != step.from and step.rate == run.slowest })
-        and any step in steps[..at] { step.target != step.from and step.rate == run.fastest }
+      (any step in steps[..at] { step.target != step.from and step.rate == run.rates.slowest })
+        and any step in steps[..at] { step.target != step.from and step.rate == run.rates.fastest }
     }
 
     run = run.joined(steps[at], limits)
   }
 
   // The ramp takes as long as was written, or as nearly so as the tolerance allows.
-  (lowest, highest) = run.allowed_rates(limits.tolerance)
+  (lowest, highest) = rates_to_merge_at(run.rates, limits.tolerance)
   rate = if lowest == highest { lowest } else { average_rate(steps).clamp(lowest, highest) }
-  (least, most) = run.rounding_range(limits)
+  (least, most) = run.rates_to_round_to(limits)
   keyed_rate = rounding.nearest_multiple(rate, limits.controller.rate_step, least, most)
 
   // Parts are those of a written step, so a merged one has none of its own.

@@ -1,8 +1,9 @@
 // The steps to key into the controller.
 import ./grouping { Split }
 import ./limits { Limit, Limits, RateProblem, can_be_keyed, is_within_limits, rate_problem }
-import ./merging { Percent, ramps_are_within, rounds_to, stands_for }
+import ./merging { rounds_to, stands_for }
 import ./schedule { Schedule, Step, follow_each_other }
+import ./tolerance { Percent, ramps_are_within }
 import ./units { Rate }
 
 // One of the controller's steps, and the written steps that it stands for.

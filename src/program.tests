@@ -1,5 +1,4 @@
 import ./kiln { Controller, Kiln }
-import ./merging { Percent }
 import ./samples { small_kiln }
 import ./schedule_files { RelativeStep, ScheduleFile }
 

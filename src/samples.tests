@@ -2,8 +2,8 @@
 import zone { Zone }
 import ./kiln { Controller, Kiln }
 import ./limits { Limits }
-import ./merging { Percent }
 import ./schedule { Schedule }
+import ./tolerance { Percent }
 import ./units { hours_and_minutes }
 
 pub const small_kiln = Kiln {
