@@ -1,9 +1,9 @@
 // When neighboring steps may be merged, and the one step that then stands for them.
 import ./limits { Limits }
 import ./parts { Part }
-import ./rounding { is_as_near }
+import ./rounding
 import ./schedule { Step, follow_each_other }
-import ./tolerance { Percent, WrittenRates, ramps_are_within, rates_within_tolerance }
+import ./tolerance { Percent, WrittenRates, is_amid_ramps, rates_within_tolerance }
 import ./units { Minutes, Rate, Temperature, ramp_time }
 
 // Why a step can't be merged with the steps before it.
@@ -58,16 +58,11 @@ pub inline fn Run.joined(self, step: Step, limits: Limits) -> Run fails Obstacle
   if not @has_ramp() { return Run.of(step) }  // The steps so far do nothing.
   if (step.target > step.from) != (@target > @from) { fail Obstacle.turn }
 
-  run = Run { ..Run.of(step), from: @from, rates: @rates.including(step.rate) }
-  (lowest, highest) = rates_to_merge_at(run.rates, limits.tolerance)
+  rates = @rates.including(step.rate)
+  (lowest, highest) = rates_to_merge_at(rates, limits.tolerance)
   if lowest > highest { fail Obstacle.unlike_rates }
-
-  // Every allowed rate is a multiple of 1, and checking that would slow the search by a tenth.
-  if limits.controller.rate_step == 1 { return run }
-
-  (least, most) = run.rates_to_round_to(limits)
-  if least.round_up(limits.controller.rate_step) > most { fail Obstacle.no_multiple }
-  run
+  if not rounding.has_multiple(step, rates, limits) { fail Obstacle.no_multiple }
+  Run { ..Run.of(step), from: @from, rates }
 }
 
 // The lowest and highest rates that a merged ramp may have before it's rounded. They aren't outside
@@ -75,16 +70,6 @@ pub inline fn Run.joined(self, step: Step, limits: Limits) -> Run fails Obstacle
 fn rates_to_merge_at(written: WrittenRates, tolerance: Percent) -> (Int, Int) {
   (lowest, highest) = rates_within_tolerance(written, tolerance)
   (max(lowest, written.slowest), min(highest, written.fastest))
-}
-
-// The lowest and highest that the run's rate may be once it's rounded. A run with no ramp never
-// uses its rate. If its ramps share one rate, merging changes nothing, so it's rounded as each of
-// them would be alone: the tolerance only limits how much faster it gets.
-fn Run.rates_to_round_to(self, limits: Limits) -> (Int, Int) {
-  limit = limits.kiln.rate_limit(@from, @target)
-  if not @has_ramp() { return (1, limit) }
-  (lowest, highest) = rates_within_tolerance(@rates, limits.tolerance)
-  (if @rates.slowest == @rates.fastest { 1 } else { max(lowest, 1) }, min(highest, limit))
 }
 
 // How much a merge would bend the schedule: the time between firing the whole ramp at its slowest
@@ -122,45 +107,20 @@ pub spec fn has_rate_of_at_least(steps: [Step], rate: Int, is_cooling: Bool) -> 
   }
 }
 
-// The step that stands for these could be keyed in at this rate.
-pub spec fn may_round_to(merged: Step, rate: Int, steps: [Step], limits: Limits) -> Bool {
-  kiln = limits.kiln
-  rate % limits.controller.rate_step == 0
-    and 0 < rate <= (if merged.target >= merged.from { kiln.max_rate } else { kiln.max_cooling })
-    and (ramps_are_within(steps, merged.rate, 0) or ramps_are_within(steps, rate, limits.tolerance))
-    and every step in steps {
-      step.target == step.from or rate * 100 <= step.rate * (100 + limits.tolerance)
-    }
-}
-
-// It may round to this rate, and to no nearer one.
-pub spec fn rounds_to(merged: Step, rate: Int, steps: [Step], limits: Limits) -> Bool {
-  may_round_to(merged, rate, steps, limits) and every other: Int {
-    if may_round_to(merged, other, steps, limits) { is_as_near(rate, other, merged.rate) }
-  }
-}
-
-// One step, and what its rate is rounded to for the controller.
-pub data Merged { step: Step, keyed_rate: Rate }
-
-// Returns the one step that stands for these.
-pub fn merge(steps: [Step], limits: Limits) -> Merged fails Obstacle {
+// Returns the one step that stands for these, with its rate not yet rounded.
+pub fn merge(steps: [Step], limits: Limits) -> Step fails Obstacle {
   require steps.size > 0
   proved require follow_each_other(steps)
-  claim if succeeds { stands_for(result.step, steps, limits.tolerance) }
+  claim if succeeds { stands_for(result, steps, limits.tolerance) }
   claim if succeeds {
-    has_rate_of_at_least(steps, result.step.rate, result.step.target < result.step.from)
+    has_rate_of_at_least(steps, result.rate, result.target < result.from)
   }
 
   claim if succeeds and every step in steps { step.hold <= limits.controller.max_hold } {
-    result.step.hold <= limits.controller.max_hold
+    result.hold <= limits.controller.max_hold
   }
 
-  claim if succeeds { rounds_to(result.step, result.keyed_rate, steps, limits) }
-  claim if succeeds
-      and result.step.rate <= limits.kiln.rate_limit(result.step.from, result.step.target) {
-    (result.keyed_rate - result.step.rate).abs() < limits.controller.rate_step
-  }
+  claim if succeeds { is_amid_ramps(result, steps) }
 
   var run = Run.of(steps[0])
   for at in 1..steps.size {
@@ -185,13 +145,10 @@ pub fn merge(steps: [Step], limits: Limits) -> Merged fails Obstacle {
   // The ramp takes as long as was written, or as nearly so as the tolerance allows.
   (lowest, highest) = rates_to_merge_at(run.rates, limits.tolerance)
   rate = if lowest == highest { lowest } else { average_rate(steps).clamp(lowest, highest) }
-  (least, most) = run.rates_to_round_to(limits)
-  keyed_rate = rounding.nearest_multiple(rate, limits.controller.rate_step, least, most)
 
   // Parts are those of a written step, so a merged one has none of its own.
   attended: List<Part> = if steps.size == 1 { steps[0].attended } else { [] }
-  step = Step { ..steps[0], rate, target: run.target, hold: run.hold, attended }
-  Merged { step, keyed_rate }
+  Step { ..steps[0], rate, target: run.target, hold: run.hold, attended }
 }
 
 // The nearest whole rate that covers the steps' ramps in the same time.

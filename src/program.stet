@@ -1,7 +1,8 @@
 // The steps to key into the controller.
 import ./grouping { Split }
-import ./limits { Limit, Limits, RateProblem, can_be_keyed, is_within_limits, rate_problem }
-import ./merging { rounds_to, stands_for }
+import ./limits { Limit, Limits, is_within_limits }
+import ./merging { stands_for }
+import ./rounding { RateProblem, can_be_keyed, rounds_to }
 import ./schedule { Schedule, Step, follow_each_other }
 import ./tolerance { Percent, ramps_are_within }
 import ./units { Rate }
@@ -131,7 +132,7 @@ pub fn Program.fit(schedule: Schedule, limits: Limits) -> Program {
   }
 
   for step in steps {
-    if rate_problem(step, limits) is some(problem) { fail Refusal.no_rate(step, problem) }
+    if rounding.rate_problem(step, limits) is some(problem) { fail Refusal.no_rate(step, problem) }
   }
 
   // Every slot is used, so that nothing is merged that doesn't have to be.
@@ -168,6 +169,7 @@ pub fn Program.fit(schedule: Schedule, limits: Limits) -> Program {
   Program { segments }
 }
 
+// Merges the steps, and then rounds the rate.
 fn Segment.of(written: [Step], limits: Limits) -> Segment {
   proved require follow_each_other(written)
   proved require every step in written { is_within_limits(step, limits) }
@@ -183,8 +185,8 @@ fn Segment.of(written: [Step], limits: Limits) -> Segment {
     panic("the search only groups steps that can be merged")
   }
 
-  keyed = Step { ..merged.step, rate: merged.keyed_rate }
-  Segment { keyed, unrounded_rate: merged.step.rate, written }
+  keyed = Step { ..merged, rate: rounding.rounded_rate(merged, written, limits) }
+  Segment { keyed, unrounded_rate: merged.rate, written }
 }
 
 spec fn are_connected(segments: [Segment]) -> Bool {

@@ -1,9 +1,10 @@
 // The wording of what the command prints.
 import unicode
 import zone { Zone }
-import ./limits { Limit, Limits, RateProblem }
+import ./limits { Limit, Limits }
 import ./merging { Obstacle }
 import ./program { Program, Refusal, Segment, Shortfall }
+import ./rounding { RateProblem }
 import ./schedule { Step }
 import ./starts { NoStart, StartRange }
 import ./studio { Studio }

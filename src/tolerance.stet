@@ -10,6 +10,17 @@ pub spec fn ramps_are_within(steps: [Step], rate: Int, tolerance: Int) -> Bool {
   }
 }
 
+// The merged step has a ramp only if one of these does, and then its rate is from the slowest of
+// their rates to the fastest.
+pub spec fn is_amid_ramps(merged: Step, steps: [Step]) -> Bool {
+  if merged.target == merged.from {
+    every step in steps { step.target == step.from }
+  } else {
+    (any step in steps { step.target != step.from and step.rate <= merged.rate })
+      and any step in steps { step.target != step.from and step.rate >= merged.rate }
+  }
+}
+
 // The rates that were written for some ramps.
 pub data WrittenRates { slowest: Rate, fastest: Rate }
 
