@@ -90,15 +90,15 @@ fn minutes_covering(time: Duration) -> Int {
 }
 
 pub fn length(timeline: Timeline) -> Text {
-  spec least = hours_and_minutes(minutes_covering(timeline.earliest_end))
-  spec most = hours_and_minutes(minutes_covering(timeline.latest_end))
+  spec least = hours_and_minutes(minutes_covering(timeline.shortest))
+  spec most = hours_and_minutes(minutes_covering(timeline.longest))
   claim result.starts_with("The program runs for {least}")
   claim result.ends_with(
     if least == most { "for {most}.\n" } else { "up to {most} if the kiln falls behind.\n" }
   )
 
-  shortest = hours_and_minutes(minutes_covering(timeline.earliest_end))
-  longest = hours_and_minutes(minutes_covering(timeline.latest_end))
+  shortest = hours_and_minutes(minutes_covering(timeline.shortest))
+  longest = hours_and_minutes(minutes_covering(timeline.longest))
   if shortest == longest { return "The program runs for {shortest}.\n" }
   "The program runs for {shortest}, or up to {longest} if the kiln falls behind.\n"
 }
@@ -112,7 +112,7 @@ pub fn start_times(ranges: [StartRange], timeline: Timeline, local: Zone, scale:
     range == ranges[0] and any show_time(end, _, _) returned shown {
       result.ends_with("ends by {shown}.\n")
         and if starts.is_whole_minute(suggested) {
-          end == suggested + 1m * minutes_covering(timeline.latest_end)
+          end == suggested + 1m * minutes_covering(timeline.longest)
         }
     }
   }
@@ -128,7 +128,7 @@ pub fn start_times(ranges: [StartRange], timeline: Timeline, local: Zone, scale:
     text.add("  Be there for {stage_name(stage, scale)}: {show_times(arrives, leaves, local)}\n")
   }
 
-  text + "  The program ends by {show_time((start + timeline.latest_end).round_up(1m), local)}.\n"
+  text + "  The program ends by {show_time((start + timeline.longest).round_up(1m), local)}.\n"
 }
 
 fn stage_name(stage: Stage, scale: Scale) -> Text {

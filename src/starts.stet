@@ -78,11 +78,11 @@ pub fn find(timeline: Timeline, studio: Studio, from: Moment, local: Zone) -> Li
 
   // The calendar is blamed only if the last start could end in its last day, or later.
   claim if fails NoStart.past_the_calendar {
-    from + 22 * 24h + timeline.latest_end > Moment.from_ms(time.max_millis)
+    from + 22 * 24h + timeline.longest > Moment.from_ms(time.max_millis)
   }
 
   // A day's slack covers the rounding of `from`, and any offset from UTC.
-  period = Span { from, until: from + search_time + timeline.latest_end + 24h }
+  period = Span { from, until: from + search_time + timeline.longest + 24h }
   if period.until > Moment.from_ms(time.max_millis) { fail NoStart.past_the_calendar }
 
   var stages = timeline.stages

@@ -1,10 +1,14 @@
 // When each part of a firing happens, counted from its start. The controller never runs ahead of
-// its program, but the kiln may fall behind it, so there's an earliest and a latest time.
+// its program, but the kiln may fall behind it. So each step has three times:
+// - keyed: at the keyed rate. A stage's earliest start goes by this.
+// - shortest: the same, but rounded as for an end. The firing's shortest length goes by this.
+// - longest: as slowly as the records point to. A stage's latest end goes by this, and so does the
+//   firing's longest length.
 import ./history { History }
 import ./parts { Part }
 import ./program { Program, Segment }
 import ./schedule { Step }
-import ./units { Rate, Temperature }
+import ./units { Rate, Temperature, max_number }
 
 // An attended part of a step, which may be all of it.
 pub data Stage {
@@ -17,14 +21,14 @@ pub data Stage {
 
 pub type Timeline {
   pub readonly stages: List<Stage>,
-  pub readonly earliest_end: Duration,
-  pub readonly latest_end: Duration,
+  pub readonly shortest: Duration,
+  pub readonly longest: Duration,
 }
-  claim 0s <= @earliest_end <= @latest_end
+  claim 0s <= @shortest <= @longest
 
   // Only rounding could put a stage's start after the end at all.
   claim every stage in @stages {
-    0s <= stage.earliest_start <= @earliest_end + 1h and stage.latest_end <= @latest_end
+    0s <= stage.earliest_start <= @shortest + 1h and stage.latest_end <= @longest
   }
 
 // Times are added up in attoseconds, and only the totals are rounded to a Duration's microseconds:
@@ -37,23 +41,23 @@ const hour = 60 * minute
 spec fn attoseconds(time: Duration) -> Int { time.micros() * 1_000_000_000_000 }
 
 // How long a step takes if the kiln keeps up with it.
-spec fn time_as_keyed(step: Step) -> Int {
+spec fn keyed_time_spec(step: Step) -> Int {
   (step.target - step.from).abs() * attoseconds(1h).ceil_div(step.rate)
     + step.hold * attoseconds(1m)
 }
 
 // The same, but with each degree's time rounded as it is for an end.
-spec fn time_at_best(step: Step) -> Int {
+spec fn shortest_time_spec(step: Step) -> Int {
   (step.target - step.from).abs() * (attoseconds(1h) / step.rate) + step.hold * attoseconds(1m)
 }
 
 // How long a step takes if the kiln passes each degree as slowly as the records point to.
-spec fn time_as_recorded(step: Step, history: History) -> Int {
-  ramp_as_recorded(step, history, min(step.from, step.target), max(step.from, step.target))
+spec fn longest_time_spec(step: Step, history: History) -> Int {
+  longest_ramp_time(step, history, min(step.from, step.target), max(step.from, step.target))
     + step.hold * attoseconds(1m)
 }
 
-spec fn ramp_as_recorded(step: Step, history: History, low: Int, high: Int) -> Int {
+spec fn longest_ramp_time(step: Step, history: History, low: Int, high: Int) -> Int {
   range_list(low, high).sum(degree => attoseconds(1h) / slowest_rate(step, history, degree))
 }
 
@@ -81,16 +85,15 @@ spec fn part_ends(step: Step, part: Part, time_to: fn(Temperature) -> Int) -> In
   }
 }
 
-spec fn begins_as_keyed(step: Step, part: Part) -> Int {
-  part_begins(step, part, reached => time_as_keyed(step.ramp_to(reached)))
+spec fn keyed_part_times_spec(step: Step, part: Part) -> (Int, Int) {
+  (
+    part_begins(step, part, reached => keyed_time_spec(step.ramp_to(reached))),
+    part_ends(step, part, reached => keyed_time_spec(step.ramp_to(reached))),
+  )
 }
 
-spec fn ends_as_keyed(step: Step, part: Part) -> Int {
-  part_ends(step, part, reached => time_as_keyed(step.ramp_to(reached)))
-}
-
-spec fn ends_as_recorded(step: Step, part: Part, history: History) -> Int {
-  part_ends(step, part, reached => time_as_recorded(step.ramp_to(reached), history))
+spec fn longest_part_end_spec(step: Step, part: Part, history: History) -> Int {
+  part_ends(step, part, reached => longest_time_spec(step.ramp_to(reached), history))
 }
 
 // The stage is from the soonest that its part of steps[at] can begin to the latest that it can end,
@@ -98,17 +101,18 @@ spec fn ends_as_recorded(step: Step, part: Part, history: History) -> Int {
 spec fn Stage.is_for(self, steps: [Step], at: Int, history: History) -> Bool {
   require 0 <= at < steps.size
 
-  begins = steps[..at].sum(step => time_as_keyed(step)) + begins_as_keyed(steps[at], @part)
-  ends = steps[..at].sum(step => time_as_recorded(step, history))
-    + ends_as_recorded(steps[at], @part, history)
+  (keyed_start, keyed_end) = keyed_part_times_spec(steps[at], @part)
+  begins = steps[..at].sum(step => keyed_time_spec(step)) + keyed_start
+  ends = steps[..at].sum(step => longest_time_spec(step, history))
+    + longest_part_end_spec(steps[at], @part, history)
   @line == steps[at].line
     and 0 <= begins - attoseconds(@earliest_start) < attoseconds(1us)
     and 0 <= attoseconds(@latest_end) - ends < attoseconds(1us)
-    and @is_moment == (begins_as_keyed(steps[at], @part) == ends_as_keyed(steps[at], @part))
+    and @is_moment == (keyed_start == keyed_end)
 }
 
 // The written steps, in order, each with the rate that its segment is keyed in at.
-spec fn at_keyed_rates(segments: [Segment]) -> [Step] {
+spec fn fired_steps_spec(segments: [Segment]) -> [Step] {
   segments.flat_map(segment => segment.written.map(step => Step {
     ..step,
     rate: segment.keyed.rate,
@@ -126,7 +130,7 @@ spec fn are_stages_of(stages: [Stage], steps: [Step], end: Int, history: History
 }
 
 pub fn Timeline.of(program: Program, history: History) -> Timeline {
-  spec fired = at_keyed_rates(program.segments)
+  spec fired = fired_steps_spec(program.segments)
 
   // There's a stage for each attended part, in the order that she wrote them, and no other.
   claim result.stages.map(stage => (stage.line, stage.part))
@@ -137,44 +141,48 @@ pub fn Timeline.of(program: Program, history: History) -> Timeline {
 
   // The firing ends no sooner than as keyed, and no later than as recorded. Both are rounded
   // up, so they're the same if no record slows it.
-  spec soonest = fired.sum(step => time_at_best(step))
-  spec slowest = fired.sum(step => time_as_recorded(step, history))
-  claim 0 <= attoseconds(result.earliest_end) - soonest < attoseconds(1us)
-  claim 0 <= attoseconds(result.latest_end) - slowest < attoseconds(1us)
+  spec shortest_spec = fired.sum(step => shortest_time_spec(step))
+  spec longest_spec = fired.sum(step => longest_time_spec(step, history))
+  claim 0 <= attoseconds(result.shortest) - shortest_spec < attoseconds(1us)
+  claim 0 <= attoseconds(result.longest) - longest_spec < attoseconds(1us)
 
   steps = fired_steps(program)
-  var stages = List<Stage>(), earliest: i128 = 0, shortest: i128 = 0, latest: i128 = 0
+  var stages = List<Stage>(), keyed: i128 = 0, shortest: i128 = 0, longest: i128 = 0
   for at, step in steps {
-    invariant earliest == steps[..at].sum(each => time_as_keyed(each)) and earliest >= 0
-    invariant latest == steps[..at].sum(each => time_as_recorded(each, history)) and latest >= 0
-    invariant shortest == steps[..at].sum(each => time_at_best(each))
-    invariant 0 <= shortest <= latest and earliest <= shortest + 9999 * at
+    invariant keyed == steps[..at].sum(each => keyed_time_spec(each)) and keyed >= 0
+    invariant longest == steps[..at].sum(each => longest_time_spec(each, history)) and longest >= 0
+    invariant shortest == steps[..at].sum(each => shortest_time_spec(each))
+    invariant 0 <= shortest <= longest
     invariant are_stages_of(stages, steps, at, history)
 
-    longest = slowest_time(step, history)
+    // Rounding sets these two apart by at most an attosecond for each degree, and no step has more
+    // than `max_number` degrees.
+    invariant keyed <= shortest + max_number * at
+
+    step_longest = longest_time(step, history)
     stages.append(step.attended.map(part => {
-      (begins, ends) = programmed_span(step, part)
+      (begins, ends) = keyed_part_times(step, part)
       Stage {
         line: step.line,
         part,
-        earliest_start: rounded_down(earliest + begins),
-        latest_end: rounded_up(latest + slowest_end(step, part, history, longest)),
+        earliest_start: rounded_down(keyed + begins),
+        latest_end: rounded_up(longest + longest_part_end(step, part, history, step_longest)),
         is_moment: begins == ends,
       }
     }))
 
-    earliest += programmed_time(step)
+    keyed += keyed_time(step)
     shortest += shortest_time(step)
-    latest += longest
+    longest += step_longest
   }
 
-  Timeline { stages, earliest_end: rounded_up(shortest), latest_end: rounded_up(latest) }
+  Timeline { stages, shortest: rounded_up(shortest), longest: rounded_up(longest) }
 }
 
 // The written steps, at the rates that are keyed in. Each is timed apart, so that a merge doesn't
 // make all of a long ramp attended.
 fn fired_steps(program: Program) -> List<Step> {
-  claim result == at_keyed_rates(program.segments)
+  claim result == fired_steps_spec(program.segments)
 
   program.segments.flat_map(segment => {
     segment.written.map(step => Step { ..step, rate: segment.keyed.rate })
@@ -182,63 +190,64 @@ fn fired_steps(program: Program) -> List<Step> {
 }
 
 // How far into its step a part begins and ends, if the kiln keeps up.
-fn programmed_span(step: Step, part: Part) -> (i128, i128) {
+fn keyed_part_times(step: Step, part: Part) -> (i128, i128) {
   proved require step.attended.has(part)
-  claim result.0 == begins_as_keyed(step, part) and result.1 == ends_as_keyed(step, part)
+  claim result.0 == keyed_part_times_spec(step, part).0
+  claim result.1 == keyed_part_times_spec(step, part).1
 
   // A part never runs backward, or keeps her home outside its own step.
-  claim 0 <= result.0 <= result.1 <= time_as_keyed(step)
+  claim 0 <= result.0 <= result.1 <= keyed_time_spec(step)
 
-  end = programmed_time(step)
+  end = keyed_time(step)
   match part {
     :whole => (0, end)
-    :at(reached) => (time_to_reach(step, reached), time_to_reach(step, reached))
+    :at(reached) => (keyed_time_to(step, reached), keyed_time_to(step, reached))
     :end => (end, end)
-    :between(first, last) => (time_to_reach(step, first), time_to_reach(step, last))
-    :to_end(first) => (time_to_reach(step, first), end)
-    :hold => (time_to_reach(step, step.target), end)
+    :between(first, last) => (keyed_time_to(step, first), keyed_time_to(step, last))
+    :to_end(first) => (keyed_time_to(step, first), end)
+    :hold => (keyed_time_to(step, step.target), end)
     :last(minutes) => (max(end - minutes * minute, 0), end)
   }
 }
 
-fn time_to_reach(step: Step, temperature: Temperature) -> i128 {
-  programmed_time(step.ramp_to(temperature))
+fn keyed_time_to(step: Step, temperature: Temperature) -> i128 {
+  keyed_time(step.ramp_to(temperature))
 }
 
-// How far into its step a part can end, where `longest` is the slowest time for all of the step.
-fn slowest_end(step: Step, part: Part, history: History, longest: i128) -> i128 {
-  proved require step.attended.has(part) and longest == time_as_recorded(step, history)
-  claim result == ends_as_recorded(step, part, history) and 0 <= result <= longest
+// How far into its step a part can end, where `step_longest` is the whole step's longest time.
+fn longest_part_end(step: Step, part: Part, history: History, step_longest: i128) -> i128 {
+  proved require step.attended.has(part) and step_longest == longest_time_spec(step, history)
+  claim result == longest_part_end_spec(step, part, history) and 0 <= result <= step_longest
 
   match part {
     :at(last) | :between(_, last) => {
       proof less_takes_no_longer(step, last, history)
-      slowest_time(step.ramp_to(last), history)
+      longest_time(step.ramp_to(last), history)
     }
-    :whole | :end | :to_end(_) | :hold | :last(_) => longest
+    :whole | :end | :to_end(_) | :hold | :last(_) => step_longest
   }
 }
 
-fn programmed_time(step: Step) -> i128 {
-  claim result == time_as_keyed(step) and result >= 0
+fn keyed_time(step: Step) -> i128 {
+  claim result == keyed_time_spec(step) and result >= 0
 
   step.degrees() * ((hour + step.rate - 1) / step.rate) + step.hold * minute
 }
 
 fn shortest_time(step: Step) -> i128 {
-  claim result == time_at_best(step) and result >= 0
+  claim result == shortest_time_spec(step) and result >= 0
 
   // Only the rounding of each degree sets the two apart.
-  claim time_as_keyed(step) <= result + step.degrees()
+  claim keyed_time_spec(step) <= result + step.degrees()
 
   step.degrees() * (hour / step.rate) + step.hold * minute
 }
 
-fn slowest_time(step: Step, history: History) -> i128 {
-  claim result == time_as_recorded(step, history) and result >= 0
+fn longest_time(step: Step, history: History) -> i128 {
+  claim result == longest_time_spec(step, history) and result >= 0
 
   // The kiln is never ahead of its program.
-  claim time_at_best(step) <= result
+  claim shortest_time_spec(step) <= result
 
   stretches = history.compare(step)
   var time = step.hold * minute
@@ -247,7 +256,7 @@ fn slowest_time(step: Step, history: History) -> i128 {
 
     invariant time
       == step.hold * minute
-        + ramp_as_recorded(step, history, min(step.from, reached), max(step.from, reached))
+        + longest_ramp_time(step, history, min(step.from, reached), max(step.from, reached))
 
     invariant time >= step.hold * minute + (reached - step.from).abs() * (hour / step.rate)
 
@@ -275,14 +284,14 @@ proof fn at_one_rate(step: Step, history: History, low: Int, high: Int, rate: In
   require low <= high and rate > 0
   require every degree in low..high { slowest_rate(step, history, degree) == rate }
   decreases high - low
-  claim ramp_as_recorded(step, history, low, high) == (high - low) * (attoseconds(1h) / rate)
+  claim longest_ramp_time(step, history, low, high) == (high - low) * (attoseconds(1h) / rate)
 
   if low < high { at_one_rate(step, history, low, high - 1, rate) }
 }
 
 proof fn less_takes_no_longer(step: Step, reached: Temperature, history: History) {
   require step.passes(reached)
-  claim time_as_recorded(step.ramp_to(reached), history) <= time_as_recorded(step, history)
+  claim longest_time_spec(step.ramp_to(reached), history) <= longest_time_spec(step, history)
 
   spec ramp = step.ramp_to(reached)
   spec low = min(step.from, step.target)
@@ -295,8 +304,8 @@ proof fn less_takes_no_longer(step: Step, reached: Temperature, history: History
 
   // What's left of the ramp is above `reached` if it heats, and below if it cools.
   prove range_list(low, high) == range_list(low, reached) + range_list(reached, high)
-  prove ramp_as_recorded(step, history, low, reached) >= 0
-  prove ramp_as_recorded(step, history, reached, high) >= 0
+  prove longest_ramp_time(step, history, low, reached) >= 0
+  prove longest_ramp_time(step, history, reached, high) >= 0
 }
 
 proof fn slower_takes_longer(degrees: Int, slower: Int, faster: Int) {
@@ -354,8 +363,8 @@ pub proof fn any_pace_is_covered(
       + part_ends(steps[at], stage.part, reached => ramp_paced_down(steps[at], reached, pace))
 
   prove every step in steps {
-    time_as_keyed(step) <= paced_up(step, pace)
-      and paced_down(step, pace) <= time_as_recorded(step, history)
+    keyed_time_spec(step) <= paced_up(step, pace)
+      and paced_down(step, pace) <= longest_time_spec(step, history)
   } by {
     ramp_is_covered(step, step.target, history, pace)
   }
@@ -365,9 +374,9 @@ pub proof fn any_pace_is_covered(
 
 proof fn part_is_covered(step: Step, part: Part, history: History, pace: fn(Step, Int) -> Rate) {
   require step.attended.has(part) and is_allowed_for(step, history, pace)
-  claim begins_as_keyed(step, part)
+  claim keyed_part_times_spec(step, part).0
     <= part_begins(step, part, reached => ramp_paced_up(step, reached, pace))
-  claim ends_as_recorded(step, part, history)
+  claim longest_part_end_spec(step, part, history)
     >= part_ends(step, part, reached => ramp_paced_down(step, reached, pace))
 
   ramp_is_covered(step, step.target, history, pace)
@@ -385,8 +394,8 @@ proof fn ramp_is_covered(
   pace: fn(Step, Int) -> Rate,
 ) {
   require step.passes(reached) and is_allowed_for(step, history, pace)
-  claim time_as_keyed(step.ramp_to(reached)) <= ramp_paced_up(step, reached, pace)
-  claim ramp_paced_down(step, reached, pace) <= time_as_recorded(step.ramp_to(reached), history)
+  claim keyed_time_spec(step.ramp_to(reached)) <= ramp_paced_up(step, reached, pace)
+  claim ramp_paced_down(step, reached, pace) <= longest_time_spec(step.ramp_to(reached), history)
 
   spec whole = attoseconds(1h)
   spec ramp = step.ramp_to(reached)

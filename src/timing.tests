@@ -12,8 +12,8 @@ const glaze = "rate=100,target=520,hold=30 rate=200,target=920,hold=15,attended 
 test "a stage covers its step's ramp and hold" {
   expect timeline(glaze) == Timeline {
     stages: [Stage { line: 2, earliest_start: 5h + 30m, latest_end: 7h + 45m }],
-    earliest_end: 8h + 45m,
-    latest_end: 8h + 45m,
+    shortest: 8h + 45m,
+    longest: 8h + 45m,
   }
 }
 
@@ -27,8 +27,8 @@ test "a slow kiln may end a stage later, but may still begin it on time" {
 
   expect timeline(glaze, records: records) == Timeline {
     stages: [Stage { line: 2, earliest_start: 5h + 30m, latest_end: 9h + 45m }],
-    earliest_end: 8h + 45m,
-    latest_end: 11h + 57m,
+    shortest: 8h + 45m,
+    longest: 11h + 57m,
   }
 }
 
