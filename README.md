@@ -1,9 +1,47 @@
 # kilnfit
-Fits a written firing schedule into a small kiln controller's few steps. It prints the numbers to
-key in, and the start times that keep you home for the stages that you want to watch.
+kilnfit is a command for someone whose firing schedule has more steps than the kiln's controller can
+hold. It merges similar steps until they fit, and prints the numbers to key in. It also warns of rates
+that your kiln hasn't managed before, and lists the start times that keep you home for the stages
+that you want to watch. If the schedule can't be fitted, it tells you why and prints no numbers.
 
-Build it with `stet build`, on Linux with a C compiler: lines are split by glibc's `getsubopt`,
-which runs in a sandbox. Keep the folder main.foreign beside the program.
+## Running it
+You need Linux and a C compiler, since lines are split by glibc's `getsubopt`, which runs in a
+sandbox. Run `stet build` in this folder to make the program, tmp/main. If you move it, keep the
+folder main.foreign beside it.
+
+The program reads two files. The schedule, here examples/glaze.txt, has a step on each line.
+
+```
+# A cone 6 glaze, with a slow cool.
+rate=60,target=100,hold=30
+rate=140,target=400
+rate=150,target=600
+rate=160,target=1000
+rate=120,target=1100
+rate=60,target=1222,hold=10m,protected,attended
+rate=150,target=1000
+rate=140,target=900,hold=20
+rate=60,target=760
+```
+
+The studio file, here examples/studio.txt, describes your kiln and its controller. Its `managed`
+lines are records of what the kiln has done before, and its `free` lines say when you're home.
+
+```
+kiln scale=C,max_temp=1260,max_rate=300,max_cooling=200
+controller steps=6,max_hold=99:59
+
+managed from=20,to=700,rate=240
+managed from=700,to=1100,rate=160
+managed from=1100,to=1230,rate=50
+managed from=1230,to=900,rate=180
+
+free days=mon-fri,from=18:00,to=23:00
+free days=sat-sun,from=7:00,to=23:30
+```
+
+This command fits those nine steps into the controller's six. "Written on" gives the lines of the
+schedule that each step comes from, where the comment is line 1.
 
 ```
 $ tmp/main examples/glaze.txt --studio examples/studio.txt --from 2027-01-07T12:00
@@ -32,12 +70,28 @@ Suggested start: Fri 8 Jan 22:41
   The program ends by Sat 9 Jan 14:47.
 ```
 
-Starts are looked for in the three weeks from `--from`, or from now, in your machine's time zone.
-A week of them is listed, beginning with the first that suits.
+Leave out `--from` to look for starts from now on. Times are in your machine's time zone.
 
-It exits with 1 if the schedule is refused, 2 for a mistake in the input, 3 if no start time will
-do (the numbers are still printed), and 4 if the output couldn't be written. A closed pipe ends it
-quietly with 141.
+The program exits with 1 if the schedule is refused, 2 for a mistake in the input, 3 if no start time
+will do (the numbers are still printed), and 4 if the output couldn't be written. A closed pipe ends
+it quietly with 141.
+
+## Limits that could surprise you
+- **Rounding can slow a ramp by more than the tolerance.** At 10% with `rate_step=10`, a rate of 18
+  becomes 10, since 20 would be too fast. That ramp takes 80% longer.
+- **Free hours are on the 24-hour clock.** So 6:00 to 11:00 always means the morning, and
+  `from=18:00,to=11:00` runs until the next morning. For 11 at night, write `to=23:00`.
+- **Every firing is timed from `room`.** A kiln that starts warmer reaches a stage early, perhaps
+  before you're home.
+- **Where there's no record, the kiln's pace is only a guess.** It can be slower than the times allow.
+- **A record in the wrong scale isn't noticed** if it's within `max_temp`, unless you write its unit,
+  as in `to=1100F`.
+- **A delay timer is taken to allow any delay.** Setting it is up to you, and nothing checks that
+  you're home beforehand.
+- **Starts are looked for in three weeks,** from `--from` or from now. A week of them is listed,
+  beginning with the first that suits.
+- **The search for merges grows with the cube of the size.** It's instant for a real controller, but
+  fitting 2,000 alike steps into 1,000 takes about ten seconds.
 
 ## The schedule
 Each line is a step, such as `rate=60,target=1222,hold=10m,protected,attended`. `#` starts a comment.
@@ -74,7 +128,7 @@ between them. A slow kiln makes even a moment's time uncertain. You then have to
 including its latest time, so the minute at which your free hours end is too late for it.
 
 ## The studio file
-See [examples/studio.txt](examples/studio.txt). The keys in brackets are optional.
+Each line begins with a word that says what it describes. The keys in brackets are optional.
 
 | Line | Keys |
 |-|-|
@@ -83,18 +137,14 @@ See [examples/studio.txt](examples/studio.txt). The keys in brackets are optiona
 | `managed`, for each record | `from`, `to` and `rate`: what the kiln has done before, heating or cooling |
 | `free`, for each free time | `days` (`sat` or `mon-fri`), and `from` and `to` (`18:00`), which may pass midnight |
 
-Free hours are on the 24-hour clock, so 6:00 to 11:00 always means the morning. A `free` line is
-refused if `to` is earlier than `from` and both are from 1:00 to 12:59, with or without a leading
-zero. For nine to five, write `from=9:00,to=17:00`. If you do mean overnight, write two lines: one up
-to 24:00, and one from 0:00 on the next day. Other hours may pass midnight, such as 13:00 to 1:00 or
-9:00 to 0:30.
+A `free` line is refused if `to` is earlier than `from` and both are from 1:00 to 12:59, with or
+without a leading zero. For nine to five, write `from=9:00,to=17:00`. If you do mean overnight, write
+two lines: one up to 24:00, and one from 0:00 on the next day. Other hours may pass midnight, such as
+13:00 to 1:00 or 9:00 to 0:30.
 
-A record whose `from` or `to` is above `max_temp` is refused, though its rate may be above
-`max_rate`. A record in the wrong scale isn't noticed if it's within the limit, unless you write its
-unit, as in `to=1100F`.
+A record whose `from` or `to` is above `max_temp` is refused, though its rate may be above `max_rate`.
 
-Without a delay timer, only starts at which you're home are offered. A timer is taken to allow any
-delay, and setting it is up to you: nothing checks that you're home beforehand.
+Without a delay timer, only starts at which you're home are offered.
 
 ## When the kiln is slow
 Where records overlap, the slowest counts. A rate above it gets a warning, and the start times allow
@@ -104,15 +154,13 @@ firing that was slow on purpose would cost you starts.
 A degree with no record takes the rate that counts at the nearest recorded degree behind it, however
 far away: below it for heating, and above it for cooling. If that's slower than the keyed rate, the
 times allow for it. If it isn't, or there's none, they assume that the kiln keeps up. You're warned
-either way. This is only a guess, and the kiln can still be slower than this.
+either way.
 
 ## Merging
 Steps are merged only if there are too many, and those most alike go first. Neighbors can merge if
 none is protected, they go the same way, no hold would be lost, and one rate is within 10% of each
-of theirs. `--tolerance 15` makes that 15%. Holds at one temperature are added together.
-
-The search is instant for a real controller, but its time grows with the cube of the size: fitting
-2,000 alike steps into 1,000 takes about ten seconds.
+of theirs. That's the tolerance, and `--tolerance 15` makes it 15%. Holds at one temperature are
+added together.
 
 ## Rounding the rates
 If your controller's rate goes up by 10 at each press, write `controller steps=6,rate_step=10`, or
@@ -133,74 +181,71 @@ Rounding gives way to three things:
   or the rounding of a step that only holds.
 
 ## What's proved
-For any schedule and studio, once they're read, if a program is made:
-- It reaches exactly the written peak temperature, and no target is above that.
-- Each protected step is in it unchanged, and starts from the same temperature.
-- It has no more steps than the controller, and no rate, target or hold beyond the stated limits.
-- Every written step is in it once, in order. Each hold keeps its length and its temperature, and
-  each ramp keeps its direction.
-- No ramp is keyed in faster than you wrote it by more than the tolerance, whether it's merged,
-  rounded or both.
-- If ramps with different rates are merged, the rate that you key in is within the tolerance of each.
-  Any other ramp is only rounded, which may slow it by more: with `rate_step=10`, 14 becomes 10.
-- Every rate is a multiple of `rate_step`, and above zero. It's the nearest to the written or merged
-  rate that the rules above allow, and a tie goes to the slower. Rounding moves a rate by less than
-  `rate_step`, so `rate_step=1` moves none.
-- Steps are merged only if there are too many, and only until they fit.
-- The table has a row for each step to key in, with its number, rate, target and hold. Lining them
-  up in columns is only tested.
+The proofs hold for any schedule and studio file, once they've been read. If a program is made, these
+are the main promises:
 
-For refusals:
-- A schedule is refused for a limit exactly when a step breaks one.
-- Otherwise, it's refused for a step's rate exactly when the step is protected and its rate isn't a
-  multiple of `rate_step`, or the kiln's limit for that step is below `rate_step`, or it's a ramp and
-  `rate_step` is faster than its rate by more than the tolerance.
-- A refusal prints no numbers.
+1. **The peak and the protected steps are kept.** It reaches exactly the written peak temperature,
+   and no target is above that. Each protected step is unchanged, and starts from the same temperature.
+2. **It fits.** It has no more steps than the controller, and no rate, target or hold beyond the
+   stated limits.
+3. **Nothing is lost.** Every written step is in it once, in order. Each hold keeps its length and
+   its temperature, and each ramp keeps its direction.
+4. **No ramp is rushed.** None is keyed in faster than you wrote it by more than the tolerance. If
+   ramps with different rates are merged, the rate that you key in is within the tolerance of each.
+5. **You're home for what you attend.** If you start at any whole minute in an offered range, you're
+   free for every stage, even across a clock change. The kiln has to begin at room temperature, and
+   its pace at each degree has to be between the keyed rate and the one that the records point to.
 
-For the start times, if the kiln begins at room temperature:
-- No record that they go by is above `max_temp`.
-- Each degree of a ramp is compared with the slowest of the records that cover it in that direction.
-  If none does, it's compared with the rate that counts at the nearest recorded degree behind it.
-- Every attended step or part gets a stage, in the order written. The stage begins when the keyed
-  rates would get there, and ends when a kiln as slow as those records would finish it, to the
-  microsecond. So it covers what you attend if the kiln's pace at each degree is between the two.
-- The firing's shortest and longest lengths are those at the same two paces, rounded up to the
-  minute. The program is said to end at the suggested start plus the longest length.
-- If you start at any whole minute in an offered range, the clock shows one of your free hours at
-  every moment of every stage, even across a clock change. A stage may end just as your free hours
-  do, unless it takes no time in the program. Without a delay timer, you're also free for the
-  firing's first minute.
-- Within the three weeks that are searched, the first whole minute that suits you is offered. So is
-  every one that suits in the next 168 hours. The exception is a firing that could reach the last
-  day of the year 9999.
+The proofs also cover these details.
 
-These proofs cover the starts and stages that are worked out. It's only tested that the printed
-ranges, "Suggested start" and "Be there" times match them, that the warnings go by the rates in the
-table, and that the search uses `--from` and your time zone. The zone's rules are trusted.
+**Merging and rounding.** Steps are merged only if there are too many, and only until they fit. Every
+rate is a multiple of `rate_step`, and above zero. It's the nearest to the written or merged rate
+that the rules above allow, and a tie goes to the slower. Rounding moves a rate by less than
+`rate_step`. The table has a row for each step, with its number, rate, target and hold.
 
-## What's checked on every run
-Each merge that the search picks is checked against the rules for merging before it's used.
+**Refusals.** A schedule is refused for a limit exactly when a step breaks one. Otherwise, it's
+refused for a step's rate in exactly the three cases under "Rounding the rates". A refusal prints no
+numbers.
+
+**Stages and lengths.** Each degree goes by the record that "When the kiln is slow" describes, and no
+record is above `max_temp`. Every attended step or part gets a stage, in the order written. It begins
+when the keyed rates would get there, and ends when a kiln as slow as the records would finish it.
+The shortest and longest lengths are those at the same two paces, rounded up to the minute. The
+program is said to end at the suggested start plus the longest length.
+
+**Start times.** A stage may end just as your free hours do, unless it takes no time in the program.
+Without a delay timer, you're also free for the firing's first minute. Within the three weeks, the
+first whole minute that suits you is offered, and so is every one that suits in the next 168 hours.
+The exception is a firing that could reach the last day of the year 9999.
 
 ## What's only tested
-- Reading the files and `--from`, including the C code and the `free` lines. Keys are compared with
-  a plain split, short spellings of numbers and units with the table above, and the ends of comments
-  with Unicode's line breaks. Reading the parts after `attended=` is tested by examples.
-- That blanks around a key never change the answer. Drawn ones are put around every key of both files.
-- Which free hours are refused as being on a 12-hour clock. The first and last minute of every hour
-  are tried, as `from` and as `to`.
-- That a record above `max_temp` is refused with its place, and one within it is kept.
-- That the records never change the numbers to key in. The fitting isn't given them, and generated
-  schedules are run with and without them.
-- That what you attend never changes the numbers, the warnings or the length. Generated schedules are
-  run with and without attended parts.
-- That three weeks are enough to find a start despite a clock change, for firings of up to a week.
-- That a schedule is refused as too long only if no merging would fit it, that the tolerance which
-  is advised is the least, that the most alike steps are the ones merged, and which of the allowed
-  rates they get before rounding. These are compared with trying every way, on up to eight steps,
-  with and without a `rate_step`.
-- The text that's printed. The table, with each "rounded from", is read back and checked against
-  generated schedule files, and the times are read back around both clock changes. So are the
-  lengths, against exact ones for a single ramp. The warnings, the names of parts and the reasons for
-  a refusal are tested by examples.
-- That the rules for stages describe a firing. The start times are compared with a model that fires
-  the program a degree at a time, in exact fractions. No test has seen a real kiln.
+No test has seen a real kiln, and your time zone's rules are trusted.
+
+**What's printed.** The proofs cover the starts and stages that are worked out. It's only tested that
+the printed ranges, "Suggested start" and "Be there" times match them, and that the search uses
+`--from` and your time zone. The tests read back the table, the lengths, and the times around both
+clock changes. Examples test that the warnings go by the rates in the table, along with the table's
+columns and the wording of warnings, parts and refusals.
+
+**Reading the files and `--from`.** That includes the C code, the refusal of unknown keys and stray
+units, comments, attended parts, free hours, and the message for a record above `max_temp`. Generated
+blanks are put around every key, to test that they never change the answer.
+
+**The choice of merges.** Each merge that the search picks is checked against the rules on every run.
+It's only tested that a schedule is refused as too long only if no merging would fit it, that the
+advised tolerance is the least, that the most alike steps are merged, and which rate they get before
+rounding. These are compared with trying every way, on up to eight steps.
+
+**That the rules for stages describe a firing.** The start times are compared with a model that fires
+the program a degree at a time. It's also tested that three weeks are enough to find a start despite
+a clock change, for firings of up to a week.
+
+**What can't change the numbers.** Generated schedules are run with and without records, and with and
+without attended parts. Neither changes the numbers to key in, and what you attend doesn't change the
+warnings or the length.
+
+## Working on it
+src/main.stet is the command, and its `run` calls the other modules in order. Each module's tests are
+beside it, src/end_to_end/ tests the whole command by topic, and the scripts in test/ try the built
+program. [NOTES.md](NOTES.md) has the rules that must always hold. To check a change, run
+`stet prove --thorough`, and then `stet test --thorough --scripts`.
