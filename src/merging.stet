@@ -80,18 +80,18 @@ pub fn Run.distortion(self) -> Duration {
 }
 
 // What a merge owes to the written steps.
-pub spec fn stands_for(keyed: Step, steps: [Step], tolerance: Int) -> Bool {
+pub spec fn stands_for(merged: Step, steps: [Step], tolerance: Int) -> Bool {
   steps.size > 0
-    and keyed.from == steps[0].from
-    and keyed.target == steps[steps.size - 1].target
-    and keyed.hold == steps.sum(step => Int(step.hold))
-    and (steps.size > 1 or keyed == steps[0])
+    and merged.from == steps[0].from
+    and merged.target == steps[steps.size - 1].target
+    and merged.hold == steps.sum(step => Int(step.hold))
+    and (steps.size > 1 or merged == steps[0])
     and every step in steps {
       (steps.size == 1 or not step.is_protected)
-        and (step.hold == 0 or step.target == keyed.target)
-        and lies_along(step, keyed.from, keyed.target)
+        and (step.hold == 0 or step.target == merged.target)
+        and lies_along(step, merged.from, merged.target)
         and (step.target == step.from
-          or (keyed.rate - step.rate).abs() * 100 <= step.rate * tolerance)
+          or (merged.rate - step.rate).abs() * 100 <= step.rate * tolerance)
     }
 }
 

@@ -47,7 +47,8 @@ pub fn Timeline.of(program: Program, history: History) -> Timeline {
   claim result.stages.map(stage => (stage.line, stage.part))
     == fired.flat_map(step => step.attended.map(part => (step.line, part)))
 
-  // Each covers its part, however the kiln's pace falls between keyed and recorded.
+  // Each runs from its part's keyed start to its longest end. `any_pace_is_covered` shows that it
+  // then covers the part at any pace in between.
   claim are_stages_of(result.stages, fired, fired.size, history)
 
   // The firing ends no sooner than as keyed, and no later than as recorded. Both are rounded
